@@ -14,7 +14,7 @@ pub type Value = Amount where -50 <= it <= 50
 pub data Sample { pressure: Pressure, value: Value, is_flagged: Bool = false }
 
 // The unflagged readings, from the surface down.
-pub type Series { pub readonly readings: List<Sample> = [] }
+pub type Series { pub readonly readings: List<Sample> }
   claim every reading in @readings { not reading.is_flagged }
   claim every upper in 0..@readings.size {
     every lower in upper + 1..@readings.size {

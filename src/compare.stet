@@ -1,0 +1,115 @@
+// Compares a probe's profile with the ship's, at common depths in deep water.
+import ./series { Amount, Decibars, Pressure, Series, Value }
+
+// `lowest` and `highest` are the limits of what seawater can be, by Argo's range test and the
+// practical salinity scale.
+pub table Quantity | lowest: Value | highest: Value {
+  temperature      | -2.5          | 40
+  salinity         | 0             | 42
+}
+
+// Returns a number from a file as a value, or none if seawater can't have it.
+pub fn Quantity.value_of(self, number: F64) -> Value? {
+  amount = try Amount.from_float(number, :half_even)
+  if @lowest <= amount <= @highest { Value.of(amount) } else { none }
+}
+
+// Returns a number from a file as a pressure, or none if no ocean has it.
+pub fn pressure_of(decibars: F64) -> Pressure? {
+  Pressure.of(try Decibars.from_float(decibars, :half_even))
+}
+
+pub data Profile { temperature: Series, salinity: Series }
+
+pub fn Profile.of(self, quantity: Quantity) -> read Series {
+  match quantity {
+    :temperature => @temperature
+    :salinity => @salinity
+  }
+}
+
+pub type Step = Decibars where 1 <= it <= 12_000
+pub type Gap = Decibars where it >= 0
+pub type LevelCount = Int where it >= 1
+
+// The common levels are at `deep`, and at every `step` below it.
+pub data Method { deep: Pressure, step: Step, max_gap: Gap, min_levels: LevelCount }
+
+spec fn Method.is_level(self, level: Pressure) -> Bool {
+  level >= @deep and (level.units - @deep.units) % @step.units == 0
+}
+
+pub data Match { level: Pressure, ship: Value, probe: Value }
+
+pub type Offset = Amount where -100 <= it <= 100
+
+// An offset is positive if the probe reads higher than the ship.
+pub fn Match.offset(self) -> Offset {
+  claim @ship + result == @probe
+
+  @probe - @ship
+}
+
+// Returns both values at each common level that has both, from the top down.
+pub fn matches(ship: Series, probe: Series, method: Method) -> List<Match> {
+  claim every found in result {
+    method.is_level(found.level)
+      and ship.value_at(found.level, method.max_gap) == found.ship
+      and probe.value_at(found.level, method.max_gap) == found.probe
+  }
+
+  claim every found in result {
+    ship.covers(found.level, method.max_gap) and probe.covers(found.level, method.max_gap)
+  }
+
+  // No level is skipped or counted twice.
+  claim every level: Pressure {
+    if method.is_level(level)
+        and ship.covers(level, method.max_gap)
+        and probe.covers(level, method.max_gap) {
+      result.any(found => found.level == level)
+    }
+  }
+
+  claim every at in 1..result.size { result[at - 1].level < result[at].level }
+
+  var found = List<Match>()
+  bottom = probe.readings.last() else return found
+  for units in method.deep.units..=bottom.pressure.units by method.step.units {
+    level: Pressure = Decibars.units(units)
+    ship_value = ship.value_at(level, method.max_gap) else continue
+    probe_value = probe.value_at(level, method.max_gap) else continue
+    found.push(Match { level, ship: ship_value, probe: probe_value })
+  }
+
+  found
+}
+
+// The median, which a few wild levels or one odd profile can't drag away.
+pub fn typical(offsets: [Offset]) -> Offset? {
+  claim (result is none) == offsets.is_empty()
+  claim if result is some(middle) {
+    2 * offsets.count(offset => offset < middle) <= offsets.size
+      and 2 * offsets.count(offset => offset > middle) <= offsets.size
+  }
+
+  if offsets.is_empty() { return none }
+  sorted = offsets.sorted()
+  (sorted[(sorted.size - 1) / 2] + sorted[sorted.size / 2]).div(2, :half_even)
+}
+
+// One quantity of one profile, set against one station. It has no offset if there are too few
+// levels.
+pub data Comparison { matches: List<Match>, offset: Offset? }
+
+pub fn compare(ship: Series, probe: Series, method: Method) -> Comparison {
+  claim result.matches == matches(ship, probe, method)
+  claim (result.offset is not none) == (result.matches.size >= method.min_levels)
+  claim if result.offset is not none {
+    result.offset == typical(result.matches.map(found => found.offset()))
+  }
+
+  levels = matches(ship, probe, method)
+  if levels.size < method.min_levels { return Comparison { matches: levels, offset: none } }
+  Comparison { offset: typical(levels.map(found => found.offset())), matches: levels }
+}
