@@ -1,0 +1,54 @@
+fn at(latitude: F64, longitude: F64, after: Duration = 0s) -> Fix {
+  fix(Moment.epoch() + after, latitude, longitude) else panic("that's a place")
+}
+
+fn km(a: Fix, b: Fix) -> Text { separation(a, b).km.to_fixed(1) }
+
+test "distances follow great circles" {
+  expect km(at(0, 0), at(1, 0)) == "111.2"
+  expect km(at(60, 10), at(60, 11)) == "55.6"
+  expect km(at(0, 0), at(0, 180)) == "20015.1"
+  expect km(at(89.5, 0), at(89.5, 180)) == "111.2"
+}
+
+test "the date line is no barrier, however a longitude is written" {
+  expect km(at(0, 179.5), at(0, -179.5)) == "111.2"
+  expect km(at(0, -179.5), at(0, 179.5)) == "111.2"
+  expect km(at(0, 180.5), at(0, 179.5)) == "111.2"
+  expect km(at(12, 180), at(12, -180)) == "0.0"
+  expect km(at(0, 359.5), at(0, 0.5)) == "111.2"
+}
+
+test "fill values aren't places" {
+  expect fix(Moment.epoch(), each(-99.999, 99_999.0, F64.nan()), 0) is none
+  expect fix(Moment.epoch(), 0, each(-999.999, 99_999.0, F64.nan())) is none
+}
+
+test "a profile has to be near one station in both place and time" {
+  region = Region([at(0, 50, 1000h), at(0, 0)], Separation { km: 100, time: 240h })
+  expect region.has(at(0, 0.89, 240h)) and region.has(at(0, 50, 760h))
+  expect not region.has(at(0, 0.9))
+  expect not region.has(at(0, 0, 240h + 1s)) and not region.has(at(0, 50, 760h - 1s))
+  expect not region.has(at(0, 50))
+}
+
+type Small = Int where -4 <= it <= 4
+data Spot { north: Small, east: Small, day: Small }
+
+fn Spot.around(self, longitude: F64) -> Fix {
+  east = (longitude + F64(@east) * 0.4 + 180).floor_mod(360) - 180
+  at(F64(@north) * 0.4, east, 24h * @day)
+}
+
+test "a region on the date line is the same as one at Greenwich, with every station tried" (
+  stations: List<Spot>,
+  spot: Spot,
+) {
+  reach = Separation { km: 100, time: 48h }
+  expected = stations.any(station => {
+    separation(station.around(0), spot.around(0)).km <= 100 and (station.day - spot.day).abs() <= 2
+  })
+
+  expect Region(stations.map(station => station.around(180)), reach).has(spot.around(180))
+    == expected
+}
