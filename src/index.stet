@@ -1,0 +1,57 @@
+// The lines of an Argo archive's index, each of which says where and when one file was measured.
+import time
+import ./place { Fix }
+
+pub const header = "file,date,latitude,longitude,ocean,profiler_type,institution,date_update"
+
+// Argo calls these real-time and delayed-mode. A file's name starts with the letter.
+pub table Edition | letter: Str {
+  preliminary     | "R"
+  reviewed        | "D"
+}
+
+// Every edition of a profile has the same id. In one cycle, a probe may measure one profile as it
+// sinks, and another as it rises.
+pub data ProfileId { probe: u32, cycle: u32, is_descending: Bool = false }
+
+ProfileId is Ordered
+
+// One file in the archive. `ending` is the rest of its name, after the edition's letter, and
+// `updated` is a time as YYYYMMDDhhmmss, which sorts as text.
+pub data Entry { id: ProfileId, edition: Edition, folder: Text, ending: Text, updated: Text }
+
+pub fn Entry.path(self) -> Text { "{@folder}/{@edition.letter}{@ending}" }
+
+// There's no fix if the probe never reported its time or position, as happens under ice.
+pub data Listing { entry: Entry, fix: Fix? }
+
+// Returns none if the line is damaged.
+pub fn parse_line(line: Str) -> Listing? {
+  [path, date, north, east, _, _, _, updated] = line.split(',').list() else return none
+  entry = try parse_path(path, updated)
+  if date.is_empty() or north.is_empty() or east.is_empty() { return Listing { entry, fix: none } }
+  Listing { entry, fix: place.fix(try parse_time(date), try north.to_float(), try east.to_float()) }
+}
+
+// Reads a path such as aoml/5904321/profiles/R5904321_012D.nc, whose last D is for descending.
+fn parse_path(path: Str, updated: Str) -> Entry? {
+  (folder, some(name)) = path.cut_last('/') else return none
+  edition = try Edition.all.first_where(edition => name.starts_with(edition.letter))
+  ending = name.trim_prefix(edition.letter)
+  (probe, some(cycle)) = (try ending.strip_suffix(".nc")).cut('_') else return none
+  id = ProfileId {
+    probe: try u32.of(try probe.to_u64()),
+    cycle: try u32.of(try cycle.trim_suffix("D").to_u64()),
+    is_descending: cycle.ends_with("D"),
+  }
+
+  Entry { id, edition, folder, ending, updated }
+}
+
+fn parse_time(digits: Str) -> Moment? {
+  if digits.size != 14 { return none }
+  number = try Int.of(try digits.to_u64())
+  (day, clock) = (number / 1_000_000, number % 1_000_000)
+  date = try time.Date.of(day / 10_000, day / 100 % 100, day % 100)
+  date.at(try time.TimeOfDay.of(clock / 10_000, clock / 100 % 100, clock % 100))
+}

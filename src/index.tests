@@ -1,0 +1,33 @@
+const file = "aoml/13857/profiles/D13857_001.nc"
+const rest = "A,845,AO,20181011180520"
+
+test "a line gives a file's profile, edition, time and place" {
+  listing = parse_line("{file},19970729200300,0.267,-16.032,{rest}") else panic("that's a line")
+  expect listing.entry.id == ProfileId { probe: 13_857, cycle: 1 }
+  expect listing.entry.edition == :reviewed
+  expect listing.entry.path() == file
+  expect listing.entry.updated == "20181011180520"
+  expect listing.fix?.time == time.parse("1997-07-29T20:03:00Z")
+  expect (listing.fix?.latitude, listing.fix?.longitude) == (0.267, -16.032)
+}
+
+test "a D at the end of a name means descending, and not reviewed" {
+  entry = parse_path("bodc/7/profiles/R7_1024D.nc", "") else panic("that's a path")
+  expect entry.id == ProfileId { probe: 7, cycle: 1024, is_descending: true }
+  expect entry.edition == :preliminary
+}
+
+test "a file with no time or position is still listed" {
+  fix = each(",1,2", "19970729200300,,", "19970729200300,-99.999,-999.999")
+  expect parse_line("{file},{fix},{rest}") is some(Listing { fix: none, .. })
+}
+
+test "a damaged line isn't taken for one with no position" {
+  fix = each("19970230200300,1,2", "1997,1,2", "19970729200300,north,2", "19970729200300,1")
+  expect parse_line("{file},{fix},{rest}") is none
+}
+
+test "a name has to be a profile's" {
+  name = each("BD7_001.nc", "D7_001.txt", "D7.nc", "D7_001DD.nc", "D-7_001.nc", "D7_99999999999.nc")
+  expect parse_path("bodc/7/profiles/{name}", "") is none
+}
