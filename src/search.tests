@@ -1,0 +1,42 @@
+import ./index { Edition }
+
+fn entry(edition: Edition, cycle: u32, folder: Str = "aoml", updated: Str = "2024") -> Entry {
+  Entry { id: ProfileId { probe: 7, cycle }, edition, folder, ending: "{cycle}", updated }
+}
+
+// Returns the paths that are chosen, replaced and copies. Each file comes with whether it's near.
+fn outcome(files: [(Entry, Bool)]) -> Text {
+  var search = Search()
+  for (file, is_near) in each(copy files, files.reversed()) { search.add(file, is_near) }
+  choice = search.choose()
+  [choice.chosen.values(), choice.replaced, choice.copies]
+    .map(entries => entries.map(file => file.path()).sorted().join(" "))
+    .join("|")
+}
+
+test "a reviewed edition replaces a preliminary one, even one that was updated later" {
+  files = [(entry(:preliminary, 1, updated: "2025"), true), (entry(:reviewed, 1), true)]
+  expect outcome(files) == "aoml/D1|aoml/R1|"
+}
+
+test "a profile that its review moved away from the ship doesn't count" {
+  expect outcome([(entry(:preliminary, 1), true), (entry(:reviewed, 1), false)]) == "|aoml/R1|"
+}
+
+test "a profile that its review moved toward the ship counts" {
+  expect outcome([(entry(:preliminary, 1), false), (entry(:reviewed, 1), true)]) == "aoml/D1||"
+}
+
+test "a review replaces no other profile" {
+  var descent = entry(:reviewed, 1)
+  descent.id.is_descending = true
+  files = [(entry(:preliminary, 1), true), (descent, false), (entry(:reviewed, 2), true)]
+  expect outcome(files) == "aoml/D2 aoml/R1||"
+}
+
+test "a profile that's listed twice is chosen once, in its latest copy" {
+  first = entry(:reviewed, 1)
+  expect outcome([(first, true), (first, true)]) == "aoml/D1||"
+  expect outcome([(first, true), (entry(:reviewed, 1, "aoml", "2025"), true)]) == "aoml/D1||"
+  expect outcome([(first, true), (entry(:reviewed, 1, "bodc", "2025"), true)]) == "bodc/D1||aoml/D1"
+}
