@@ -1,0 +1,65 @@
+import ./compare { Profile }
+import ./place { Fix }
+import ./series { Sample, Series, Value }
+
+const reach = Separation { km: 100, time: 240h }
+const method = Method { deep: 1000, step: 50, max_gap: 100, min_levels: 3 }
+
+fn uniform(value: Value, pressures: [Pressure]) -> Series {
+  Series.of(pressures.map(pressure => Sample { pressure, value }))
+}
+
+fn at(longitude: F64, after: Duration = 0s) -> Fix {
+  Fix { time: Moment.epoch() + after, latitude: 0, longitude }
+}
+
+fn station(name: Str, fix: Fix, pressures: [Pressure] = [1000, 1100]) -> Station {
+  profile = Profile { temperature: uniform(4, pressures), salinity: uniform(34.5, pressures) }
+  Station { name, fix, profile }
+}
+
+fn dive(pressures: [Pressure] = [1000, 1100]) -> Dive {
+  profile = Profile { temperature: uniform(4.1, pressures), salinity: uniform(34.48, pressures) }
+  Dive { fix: at(179.9), is_adjusted: true, profile }
+}
+
+test "a dive is paired with the nearest station, even across the date line" {
+  stations = [station("west", at(179.5)), station("east", at(-179.9, 100h))]
+  pairing = pair(dive(), stations, reach, method)
+  expect (pairing.station, pairing.separation.km.to_fixed(1)) == ("east", "22.2")
+  expect (pairing.temperature.offset, pairing.salinity.offset) == (0.1, -0.02)
+}
+
+test "of casts at one place, the closest in time is chosen, and then the first" {
+  stations = [station("c", at(180, 9h)), station("b", at(180, 2h)), station("a", at(180, 2h))]
+  expect pair(dive(), stations, reach, method).station == "b"
+}
+
+test "a nearer station is passed over if it's too shallow, or too far off in time" {
+  stations = [
+    station("shallow", at(179.9), [950, 1050]),
+    station("late", at(179.9, 241h)),
+    station("deep", at(179.5)),
+  ]
+  expect pair(dive(), stations, reach, method).station == "deep"
+}
+
+test "one quantity is enough" {
+  var broken = dive()
+  broken.profile.salinity = Series.of([])
+  pairing = pair(broken, [station("a", at(180))], reach, method)
+  expect (pairing.temperature.offset, pairing.salinity.offset) == (0.1, none)
+}
+
+test "a dive that can't be paired has a reason" {
+  stations = [station("a", at(180)), station("b", at(-179.5), [1000])]
+  for (rejected, reason) in [
+    (Dive { ..dive(), fix: none }, Mismatch.flagged_fix),
+    (Dive { ..dive(), fix: at(170) }, Mismatch.out_of_reach),
+    (dive([]), Mismatch.no_good_readings),
+    (dive([5, 999]), Mismatch.too_shallow(999)),
+    (dive([1000, 1050, 1200]), Mismatch.too_few_levels(2)),
+  ] {
+    expect pair(rejected, stations, reach, method) fails e and e == reason
+  }
+}
