@@ -1,0 +1,74 @@
+// An Argo Global Data Assembly Centre, or a mirror of one.
+import streams
+import system
+import web
+import ./index
+import ./place { Region }
+import ./search { Choice, Search }
+
+pub type Archive { client: web.Client }
+
+const max_attempts = 4
+
+// An index's lines have about 100 bytes. This keeps some other file from filling the memory.
+const max_line_bytes = 1 << 20
+
+pub fn at(url: Url) -> Archive {
+  retry = web.Retry { max_attempts, statuses: [429, 500, 502, 503, 504], first_delay: 1s }
+  Archive { client: web.Client { site: web.site(url), timeout: 1m, retry } }
+}
+
+pub data Unavailable { problem: Text }
+
+// `damaged_lines` has the numbers of lines that couldn't be read, and may have listed a profile.
+pub data Found { choice: Choice, damaged_lines: List<Size> }
+
+// The index has millions of lines, so it's searched as it arrives. If it breaks off, the search
+// starts again, since the archive may have rewritten it meanwhile.
+pub fn Archive.search(self, region: Region) -> Found {
+  var attempts = 0
+  loop {
+    attempts += 1
+    return @search_once(region) catch e {
+      match e {
+        web.SendResult(:truncated(200, _)) if attempts < max_attempts => continue
+        web.SendResult(result) => fail Unavailable { problem: result.describe() }
+        streams.LineTooLong(_) => fail Unavailable { problem: "it has a line of over a megabyte" }
+        Unavailable(failure) => fail failure
+      }
+    }
+  }
+}
+
+fn Archive.search_once(self, region: Region) -> Found {
+  request = web.Request { max_body: system.no_limit, decompress: true, max_redirects: 5 }
+  var call = @client.open("/ar_index_global_prof.txt", request)
+  found = search_index(region, () => {
+    var piece = List<u8>()
+    if call.next(edit piece) { piece } else { none }
+  })
+
+  if call.response.maybe_truncated {
+    fail Unavailable { problem: "it came with no length, so it may have been cut short" }
+  }
+
+  found
+}
+
+fn search_index(region: Region, source: fn() -> List<u8>? fails web.SendResult) -> Found {
+  var lines = streams.LineReader.new_fail_fast(max_line_bytes)
+  while lines.next(source) and lines.line().starts_with("#") {}
+  if lines.line() != index.header.bytes { fail Unavailable { problem: "it isn't an Argo index" } }
+
+  var progress = Search(), damaged_lines = List<Size>()
+  while lines.next(source) {
+    if lines.line().is_empty() { continue }
+    if lines.line().utf8() is some(line) and index.parse_line(line) is some(listing) {
+      progress.add(listing.entry, is_near: listing.fix is some(fix) and region.has(fix))
+    } else {
+      damaged_lines.push(lines.number)
+    }
+  }
+
+  Found { choice: progress.choose(), damaged_lines }
+}
