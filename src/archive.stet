@@ -2,7 +2,7 @@
 import streams
 import system
 import web
-import ./index
+import ./index { Edition, Entry }
 import ./place { Region }
 import ./search { Choice, Search }
 
@@ -71,4 +71,37 @@ fn search_index(region: Region, source: fn() -> List<u8>? fails web.SendResult) 
   }
 
   Found { choice: progress.choose(), damaged_lines }
+}
+
+// `entry` is the file that was fetched, or that should have been.
+pub data Download { entry: Entry, body: Body }
+pub type Body = bytes(List<u8>) | missing | failed(problem: Text)
+
+// The index lags behind the files, so this asks for the reviewed edition even if only the
+// preliminary one is listed.
+pub fn Archive.download(self, listed: Entry) -> Download {
+  claim result.entry.id == listed.id
+  claim if listed.edition == :reviewed { result.entry.edition == :reviewed }
+
+  // Only a 404 shows that there's no review. A failure to fetch one doesn't.
+  claim if result.entry.edition == :preliminary { Archive.fetch(_, _, :reviewed) returned :missing }
+
+  claim Archive.fetch(_, listed, result.entry.edition) returned result.body
+
+  review = @fetch(listed, :reviewed)
+  if listed.edition == :preliminary and review is :missing {
+    return Download { entry: listed, body: @fetch(listed, :preliminary) }
+  }
+
+  Download { entry: Entry { ..listed, edition: :reviewed }, body: review }
+}
+
+fn Archive.fetch(self, listed: Entry, edition: Edition) -> Body {
+  path = web.object_path("/dac/", Entry { ..listed, edition }.path())
+    else return :failed("its path isn't one inside the archive")
+  match take @client.send(path, web.Request { max_redirects: 5 }) {
+    :response(response) if response.status == 200 => :bytes(response.body)
+    :response(response) if response.status == 404 => :missing
+    other => :failed(other.describe())
+  }
 }

@@ -57,3 +57,37 @@ test "an index that may have been cut short is refused" {
     }
   }
 }
+
+// Returns the path and the body that a download gives, if the archive has these answers.
+fn download_from(name: Str, answers: [(Str, web.SendResult)]) -> (Text, Body) {
+  listing = index.parse_line(line(name, "180")) else panic("that's a line")
+  var http = web.FakeHttp {}
+  for (file, answer) in answers {
+    http.by_url["https://argo.example/pub/dac/aoml/7/profiles/{file}"] = answer
+  }
+
+  with Http = edit http {
+    download = archive().download(listing.entry)
+    (download.entry.path().trim_prefix("aoml/7/profiles/"), download.body)
+  }
+}
+
+test "a reviewed edition is fetched even before the index lists it" {
+  answers: [(Str, web.SendResult)] = [
+    ("R7_001.nc", web.reply(200, "r")),
+    ("D7_001.nc", web.reply(200, "d")),
+  ]
+  expect download_from(each("R7_001.nc", "D7_001.nc"), answers) == ("D7_001.nc", :bytes(['d']))
+  expect download_from("R7_001.nc", answers[..1]) == ("R7_001.nc", :bytes(['r']))
+}
+
+test "a preliminary edition doesn't stand in for a review that can't be fetched" {
+  preliminary = ("R7_001.nc", web.reply(200, "r"))
+  expect download_from("D7_001.nc", [preliminary]) == ("D7_001.nc", :missing)
+  review = ("D7_001.nc", each(web.reply(500), web.reply(403), web.SendResult.timed_out))
+  expect download_from("R7_001.nc", [preliminary, review]) is ("D7_001.nc", :failed(_))
+}
+
+test "a path in the index can't lead out of the archive" {
+  expect download_from("../D7_001.nc", []).1 == :failed("its path isn't one inside the archive")
+}
