@@ -1,0 +1,72 @@
+import web
+import ./argo_samples
+import ./compare
+import ./index { Edition, ProfileId }
+import ./netcdf_writer
+import ./search { Search }
+
+fn cruise() -> Cruise {
+  ship = stations.read("""
+    station,time,latitude,longitude,pressure,salinity
+    A,2024-03-05,-30,179.9,1000,34.3
+    A,2024-03-05,-30,179.9,1100,34.4
+    A,2024-03-05,-30,179.9,1200,34.5
+    """)
+  Cruise {
+    stations: ship,
+    reach: Separation { km: 100, time: 240h },
+    method: Method { deep: 1000, step: 50, max_gap: 100, min_levels: 3 },
+  }
+}
+
+fn entry(edition: Edition, probe: u32, cycle: u32) -> Entry {
+  id = ProfileId { probe, cycle }
+  Entry { id, edition, folder: "aoml", ending: "{probe}_{cycle}.nc", updated: "" }
+}
+
+fn file(probe: u32, cycle: u32, mode: Str) -> List<u8> {
+  netcdf_writer.encode(argo_samples.dive(probe, cycle, mode))
+}
+
+fn survey_of(listed: [Entry], files: [(Str, List<u8>)]) -> Survey {
+  var progress = Search(), http = web.FakeHttp {}
+  for near in listed { progress.add(near, true) }
+  for (name, bytes) in files {
+    var reply = web.reply(200)
+    if edit reply is :response(response) { response.body = bytes }
+    http.by_url["https://argo.example/dac/aoml/{name}.nc"] = reply
+  }
+
+  found = Found { choice: progress.choose(), damaged_lines: [] }
+  with Http = edit http { run(archive.at("https://argo.example"), found, cruise()) }
+}
+
+test "each probe has the offsets of its own pairings" {
+  survey = survey_of(
+    [entry(:reviewed, 8, 1), entry(:reviewed, 7, 1), entry(:preliminary, 7, 2)],
+    [("D8_1", file(8, 1, "D")), ("D7_1", file(7, 1, "D")), ("R7_2", file(7, 2, "R"))],
+  )
+  expect survey.is_complete() and survey.replaced.is_empty()
+  expect survey.probes() == [7, 8]
+  expect survey.offsets(7, :salinity) == [0.01, 0.059]
+  expect survey.offsets(8, :salinity) == [0.01]
+  expect survey.offsets(7, :temperature).is_empty()
+}
+
+test "a review that the index doesn't list replaces the preliminary edition" {
+  listed = entry(:preliminary, 7, 1)
+  survey = survey_of([listed], [("D7_1", file(7, 1, "D")), ("R7_1", file(7, 1, "R"))])
+  expect survey.offsets(7, :salinity) == [0.01]
+  expect survey.replaced == [listed]
+}
+
+test "a missing or damaged file makes the survey incomplete, and the rest still count" {
+  survey = survey_of(
+    [entry(:reviewed, 7, 1), entry(:reviewed, 7, 2), entry(:reviewed, 8, 1)],
+    [("D7_2", copy file(7, 2, "D")[..99]), ("D8_1", file(8, 1, "D"))],
+  )
+  expect survey.unavailable_count() == 2 and not survey.is_complete()
+  expect survey.probes() == [8]
+}
+
+expect not Survey { outcomes: [], damaged_lines: [9] }.is_complete()
