@@ -1,0 +1,135 @@
+// Writes a survey as text: each probe's offset, then the pairings, then what was rejected.
+import unicode
+import ./compare { Offset, Quantity }
+import ./index { Entry }
+import ./pairing { Mismatch }
+import ./series { Decibars }
+import ./survey { Cruise, Survey }
+
+pub fn write(results: Survey, cruise: Cruise) -> Text {
+  [
+    summary(results, cruise),
+    offsets_table(results),
+    pairings_table(results),
+    rejections_table(results, cruise),
+  ].join("\n")
+}
+
+fn summary(results: Survey, cruise: Cruise) -> Text {
+  profiles = results.outcomes.size.with_noun("profile", "profiles")
+  stations = cruise.stations.size.with_noun("station", "stations")
+  reach = "{cruise.reach.km} km and {days(cruise.reach.time)} days"
+  paired = results.outcomes.count(outcome => outcome.verdict is :paired(_))
+  method = cruise.method
+  var text = "Found {profiles} within {reach} of {stations}, and paired {paired}.\n"
+  text += "Compared every {dbar(method.step)} from {dbar(method.deep)} down, "
+  text += "across gaps of at most {dbar(method.max_gap)}.\n"
+  if shortfall(results) is some(missing) { text += "INCOMPLETE: {missing}.\n" }
+  text
+}
+
+// Says what the survey is missing, if anything.
+pub fn shortfall(results: Survey) -> Text? {
+  claim (result is none) == results.is_complete()
+
+  var parts = List<Text>()
+  if results.unavailable_count() > 0 {
+    profiles = results.unavailable_count().with_noun("profile", "profiles")
+    parts.push("{profiles} couldn't be fetched or read")
+  }
+
+  if results.damaged_lines.first() is some(first) {
+    lines = results.damaged_lines.size.with_noun("line", "lines")
+    parts.push("{lines} of the index couldn't be read, starting with line {first}")
+  }
+
+  if parts.is_empty() { none } else { parts.join(", and ") }
+}
+
+fn offsets_table(results: Survey) -> Text {
+  rows = results.probes().map(probe => {
+    var row: List<Text> = ["{probe}"]
+    for quantity in Quantity.all {
+      offsets = results.offsets(probe, quantity)
+      row += [signed(compare.typical(offsets)), "{offsets.size}"]
+    }
+
+    row
+  })
+
+  headings: List<Text> = ["probe", "temperature", "profiles", "salinity", "profiles"]
+  section("Typical offsets, probe minus ship (°C, and practical salinity)", headings, 1, rows)
+}
+
+fn pairings_table(results: Survey) -> Text {
+  rows = results.outcomes.sorted_by(outcome => outcome.entry.id).filter_map(outcome => {
+    :paired(paired) = outcome.verdict else return none
+    var row: List<Text> = [
+      outcome.entry.path(),
+      outcome.entry.edition.name,
+      if paired.is_adjusted { "adjusted" } else { "raw" },
+      paired.station,
+      paired.separation.km.to_fixed(1),
+      days(paired.separation.time),
+    ]
+    for quantity in Quantity.all {
+      row += [signed(paired.of(quantity).offset), "{paired.of(quantity).matches.size}"]
+    }
+
+    row
+  })
+
+  headings: List<Text> = ["file", "edition", "values", "station", "km", "days"]
+  by_quantity: List<Text> = ["temperature", "levels", "salinity", "levels"]
+  section("Pairings", headings + by_quantity, 4, rows)
+}
+
+fn rejections_table(results: Survey, cruise: Cruise) -> Text {
+  var rejected = List<(Entry, Text)>()
+  for outcome in results.outcomes {
+    match outcome.verdict {
+      :paired(_) => {}
+      :rejected(mismatch) => rejected.push((outcome.entry, explain(mismatch, cruise)))
+      :unavailable(problem) => rejected.push((outcome.entry, "unavailable: {problem}"))
+    }
+  }
+
+  for entry in results.replaced { rejected.push((entry, "replaced by its reviewed edition")) }
+  for entry in results.copies {
+    rejected.push((entry, "a copy of a profile that's filed elsewhere"))
+  }
+
+  rejected.sort_by(((entry, _)) => entry.id)
+  rows: List<List<Text>> = rejected.map(((entry, reason)) => [entry.path(), reason])
+  section("Rejected", ["file", "reason"], 2, rows)
+}
+
+fn explain(mismatch: Mismatch, cruise: Cruise) -> Text {
+  match mismatch {
+    :flagged_fix => "its time or position is flagged or missing"
+    :out_of_reach => "the time and position in its file aren't near any station"
+    :no_good_readings => "all of its readings are flagged or missing"
+    :too_shallow(deepest) => "its good readings end at {dbar(deepest)}"
+    :too_few_levels(most) => {
+      levels = most.with_noun("deep level", "deep levels")
+      "it shares at most {levels} with a nearby station, and needs {cruise.method.min_levels}"
+    }
+  }
+}
+
+// The first `word_columns` are aligned left, and the numbers after them are aligned right.
+fn section(title: Str, headings: [Text], word_columns: Size, rows: [List<Text>]) -> Text {
+  if rows.is_empty() { return "{title}\nnone\n" }
+  alignments: List<unicode.Align> =
+    List.filled_by(headings.size, at => if at < word_columns { :left } else { :right })
+  "{title}\n{unicode.format_table([copy headings] + rows, alignments)}"
+}
+
+fn signed(offset: Offset?) -> Text {
+  amount = offset else return "-"
+  if amount > 0 { "+{amount}" } else { "{amount}" }
+}
+
+fn dbar(pressure: Decibars) -> Text { "{pressure.text().without_trailing_zeros()} dbar" }
+
+fn days(time: Duration) -> Text { (time.float_seconds() / 86_400).to_fixed(1) }
