@@ -70,7 +70,7 @@ fn pairings_table(results: Survey) -> Text {
       if paired.is_adjusted { "adjusted" } else { "raw" },
       paired.station,
       paired.separation.km.to_fixed(1),
-      days(paired.separation.time),
+      days(paired.separation.time).to_fixed(1),
     ]
     for quantity in Quantity.all {
       row += [signed(paired.of(quantity).offset), "{paired.of(quantity).matches.size}"]
@@ -132,4 +132,4 @@ fn signed(offset: Offset?) -> Text {
 
 fn dbar(pressure: Decibars) -> Text { "{pressure.text().without_trailing_zeros()} dbar" }
 
-fn days(time: Duration) -> Text { (time.float_seconds() / 86_400).to_fixed(1) }
+fn days(time: Duration) -> F64 { time.float_seconds() / 86_400 }

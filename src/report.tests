@@ -37,7 +37,7 @@ test "a probe's offset is the median of its pairings, which are listed in order"
     reviewed(2, salty_by(0.02)),
   ]
   expect write(Survey { outcomes }, cruise) == """
-    Found 3 profiles within 100 km and 10.0 days of 0 stations, and paired 3.
+    Found 3 profiles within 100 km and 10 days of 0 stations, and paired 3.
     Compared every 50 dbar from 1000 dbar down, across gaps of at most 100 dbar.
 
     Typical offsets, probe minus ship (°C, and practical salinity)
