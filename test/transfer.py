@@ -1,0 +1,52 @@
+#!/usr/bin/env python3
+# Tests how the built program takes an index that's compressed, cut short, or as large as the real one.
+import gzip
+import time
+
+import fake_argo
+from fake_argo import INDEX, INDEX_HEADER, index_line, path_of, send
+
+levels = [(pressure, 4.01, 34.48, "111") for pressure in range(1, 2001, 2)]
+ship = "".join(f"A,2024-03-04,-30,180,{pressure},4,34.5\n" for pressure in (1000, 1100))
+index = (INDEX_HEADER + index_line(path_of("D", 7, 1), 180)).encode()
+files = {f"/dac/{path_of('D', 7, 1)}": fake_argo.profile_file(7, 1, "D", 180, levels)}
+
+
+def run_with(*answers):
+    """Each answer is a body and its headers. The last one is repeated."""
+    left = list(answers)
+    return fake_argo.run(ship, {**files, INDEX: lambda call: send(call, *(left.pop(0) if left[1:] else left[0]))})
+
+
+whole = (index, [("Content-Length", len(index))])
+cut_short = (INDEX_HEADER.encode(), whole[1])
+packed = gzip.compress(index)
+compressed = (packed, [("Content-Length", len(packed)), ("Content-Encoding", "gzip")])
+for result in run_with(whole), run_with(compressed), run_with(cut_short, whole):
+    assert result.returncode == 0, result
+    assert fake_argo.tables(result.stdout)[0] == [["7", "+0.0100", "1", "-0.0200", "1"]], result
+
+for result in run_with(cut_short), run_with((INDEX_HEADER.encode(), [])):
+    assert (result.returncode, result.stdout) == (3, ""), result
+
+# A long cruise of 150 stations, each measured every 2 dbar to 6,000, and 3.5 million profiles, of which 500 are near.
+ship = "".join(
+    f"{station},2024-03-04,-30,{150 + station / 2},{pressure},4,34.5\n"
+    for station in range(150)
+    for pressure in range(0, 6000, 2)
+)
+pieces = [INDEX_HEADER]
+for probe in range(5900000, 5917500):
+    pieces.append("".join(index_line(path_of("D", probe, cycle), -20.125, 2000 + cycle % 25) for cycle in range(200)))
+for probe in range(6900000, 6900500):
+    longitude = (150 + probe % 75 + 180) % 360 - 180
+    pieces.append(index_line(path_of("R", probe, 1), longitude))
+    files[f"/dac/{path_of('R', probe, 1)}"] = fake_argo.profile_file(probe, 1, "R", longitude, levels)
+files[INDEX] = "".join(pieces).encode()
+
+start = time.monotonic()
+result = fake_argo.run(ship, files)
+print(f"the long cruise took {time.monotonic() - start:.1f} s")
+assert result.returncode == 0, result.stderr
+expected = [[str(probe), "+0.0100", "1", "-0.0200", "1"] for probe in range(6900000, 6900500)]
+assert fake_argo.tables(result.stdout)[0] == expected
