@@ -7,6 +7,7 @@ SPEC.md is a brief, so these were decided here. The owner may want other answers
 - **What is near, deep or oversized?** It gives no numbers. The defaults are 100 km and 10 days, 1,000 dbar and below, and a gap of more than 100 dbar. Each is an option.
 - **Is depth in metres?** Probes measure pressure, so profiles are compared at matching pressures, in decibars. A decibar is about a metre.
 - **What is typical?** The median, of probe minus ship: first over a pairing's levels, and then over a probe's pairings.
+- **Should unreviewed profiles count toward a probe's offset?** They do, if they have no reviewed edition yet, so one median can mix raw and adjusted profiles. Each pairing says which it is.
 
 ## Rules that must always hold
 1. A reviewed profile always replaces its preliminary edition, and the two never both count.
@@ -16,3 +17,18 @@ SPEC.md is a brief, so these were decided here. The owner may want other answers
 5. A probe's offset comes only from deep water, at depths where both it and the ship have a value.
 6. Every profile that the search finds is either paired with one station or rejected with a reason.
 7. If something couldn't be fetched or read, the report never passes for complete.
+
+## Other rules
+- A profile is one probe's cycle in one direction, so a descending profile counts apart from the ascending one.
+- The reviewed edition is asked for even if the index lists only the preliminary one. If the review is unusable, can't be fetched or has moved out of reach, the preliminary edition still doesn't count.
+- If the index lists nearby copies of one edition under several paths, the one that was updated last is used.
+- Only a file's first profile is read, which is Argo's primary sampling.
+- A profile in mode A or D uses its adjusted numbers and flags, and never falls back on the raw ones.
+- A probe's reading counts if it and its pressure are both flagged 1 or 2. Its time and position may also be flagged 5 (corrected), but not 8 (estimated, as under ice).
+- A number that seawater can't have is dropped from a probe's profile, and refused in the ship's file unless it's flagged. The ranges are -2.5 to 40 °C, a salinity of 0 to 42, and -5 to 12,000 dbar.
+- Of several good readings at one pressure, the first counts.
+- The limits on distance, time and gaps are inclusive, and distance is along a great circle.
+- The search goes by the index's time and position, and passes over a profile that has none. Pairing goes by those in the profile's file.
+- A profile is paired with the nearest station in reach that gives an offset for either quantity. Ties go to the closest in time, and then to the first in the ship's file. A station may have many profiles.
+- A call is tried up to four times, and four profiles are fetched at once. Redirects are followed only inside the archive's URL.
+- An index that's sent with neither a length nor chunks is refused, since it could be cut short unnoticed. So is one with a line of over a megabyte.
