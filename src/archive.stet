@@ -67,6 +67,9 @@ fn search_index(region: Region, source: fn() -> List<u8>? fails web.SendResult) 
       progress.add(listing.entry, is_near: listing.fix is some(fix) and region.has(fix))
     } else {
       damaged_lines.push(lines.number)
+
+      // Wherever it was measured, a review that it names replaces the preliminary edition.
+      for entry in index.files_named_by(lines.line()) { progress.add(entry, is_near: false) }
     }
   }
 

@@ -91,3 +91,37 @@ test "a preliminary edition doesn't stand in for a review that can't be fetched"
 test "a path in the index can't lead out of the archive" {
   expect download_from("../D7_001.nc", []).1 == :failed("its path isn't one inside the archive")
 }
+
+test "a damaged line's review still replaces the preliminary edition" {
+  review = line("D7_001.nc", "180").replace("aoml", "csiro")
+  damaged = each(
+    concat([review.replace("20240305", "20241305")]),
+    concat([review.replace("-30", "south")]),
+    concat([review.cut(',').0]),
+    concat([review, [0xff]]),
+    concat([[0xff], review]),
+    concat([line("R8_001.nc", "0"), review]),
+  )
+  preliminary = line("R7_001.nc", "180")
+  (first, second) = each((concat([preliminary]), damaged), (damaged, concat([preliminary])))
+  var reply = web.reply(200)
+  if edit reply is :response(response) {
+    response.body = concat([index.header, "\n", first, "\n", second, "\n"])
+  }
+
+  with Http = web.FakeHttp { replies: [reply] } {
+    found = archive().search(date_line())
+    expect found.choice.chosen.is_empty() and found.damaged_lines.size == 1
+    expect found.choice.replaced.map(entry => entry.path()) == ["aoml/7/profiles/R7_001.nc"]
+  }
+}
+
+test "a damaged line replaces nothing but the preliminary edition of a review that it names" {
+  damaged = line(each("R7_001.nc", "D7_002.nc", "D7_001D.nc"), "east")
+  body = index_of([damaged, line("R7_001.nc", "180")])
+  with Http = web.FakeHttp { replies: [web.reply(200, body)] } {
+    found = archive().search(date_line())
+    expect found.choice.chosen.values().map(entry => entry.path()) == ["aoml/7/profiles/R7_001.nc"]
+    expect found.damaged_lines == [3]
+  }
+}

@@ -33,6 +33,12 @@ pub fn parse_line(line: Str) -> Listing? {
   Listing { entry, fix: place.fix(try parse_time(date), try north.to_float(), try east.to_float()) }
 }
 
+// Returns the files whose paths can still be read in a damaged line. Two lines may have run
+// together, so every field is tried.
+pub fn files_named_by(line: [u8]) -> List<Entry> {
+  line.utf8_lossy().split(',').filter_map(field => parse_path(field, updated: ""))
+}
+
 // Reads a path such as aoml/5904321/profiles/R5904321_012D.nc, whose last D is for descending.
 fn parse_path(path: Str, updated: Str) -> Entry? {
   (folder, some(name)) = path.cut_last('/') else return none

@@ -107,6 +107,16 @@ test "a missing file gives a report that says it's incomplete" {
   })
 }
 
+test "a preliminary edition doesn't count if its review is on a line that can't be read" {
+  with_tool(() => {
+    Peers.lines.push("csiro/D8_1.nc,20241305120000,-30,-179.7,P,846,CS,20240306000000")
+    outcome = floats()
+    expect outcome.exit_code == 1
+    expect outcome.stdout.contains("and paired 1.") and outcome.stdout.contains("\nINCOMPLETE: ")
+    expect outcome.stdout.contains("aoml/R8_1.nc  replaced by its reviewed edition")
+  })
+}
+
 test "without the index, there's no report" {
   with_tool(() => {
     _ = peer_address("argo")
