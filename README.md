@@ -45,7 +45,7 @@ It exits with 0 if the report is complete, even if it found nothing. It exits wi
 ### The ship's file
 - `station`, `time`, `latitude` and `longitude` are required, and have to be the same on all of a station's rows, so give each cast its own name. A time is ISO 8601, and is UTC unless it has an offset. Longitudes run east, from -180 to 360.
 - Give either `pressure` in dbar or `depth` in metres, and one or both of `temperature` (in situ, °C, ITS-90) and `salinity` (practical). A missing number is blank, NaN or -999.
-- Each of those four may have flags, in a column such as `salinity_flag`. A reading counts only if its flag is blank, 1 or 2, so a 0 drops it.
+- Each of those four may have flags, in a column such as `salinity_flag`. A reading counts only if its flag is blank, 1 or 2, so a 0, NaN or -999 drops it.
 - Any other column is refused, so that a misspelled flag column isn't ignored.
 
 ## What's proved, and what's tested

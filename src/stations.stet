@@ -113,8 +113,10 @@ fn read_fix(row: csv.Reader) -> Fix {
     else fail invalid(row, "the latitude has to be -90 to 90, and the longitude -180 to 360")
 }
 
+// Only a blank means that there's no flag. NaN and -999 don't vouch for a reading.
 fn is_flagged(row: csv.Reader, column: Str) -> Bool {
-  flag = read_number(row, "{column}_flag") else return false
+  if cell(row, "{column}_flag") is none { return false }
+  flag = read_number(row, "{column}_flag") else return true
   flag != 1 and flag != 2
 }
 

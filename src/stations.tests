@@ -40,6 +40,18 @@ test "flagged and missing readings are dropped, each quantity by itself" {
   expect readings(stations[0].profile.salinity) == ["1:30", "2:31", "6:35"]
 }
 
+test "any flag but a blank, 1 or 2 drops its reading" {
+  vertical = each("pressure", "depth")
+  column = each(vertical, "salinity")
+  flag = each("0", "3", "4", "9", "1.5", "-1", "NaN", "-999")
+  stations = read("""
+    station,time,latitude,longitude,{vertical},salinity,{column}_flag
+    {here},0,34,1
+    {here},10,35,{flag}
+    """)
+  expect readings(stations[0].profile.salinity) == ["0:34"]
+}
+
 test "a depth in metres becomes a pressure, as in Saunders's check value" {
   stations = read("station,time,latitude,longitude,depth,temperature\n{here},7321.45,1.5")
   expect readings(stations[0].profile.temperature) == ["7500.01:1.5"]
