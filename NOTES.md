@@ -29,6 +29,7 @@ SPEC.md is a brief, so these were decided here. The owner may want other answers
 - A number that seawater can't have is dropped from a probe's profile, and refused in the ship's file unless it's flagged. The ranges are -2.5 to 40 °C, a salinity of 0 to 42, and -5 to 12,000 dbar.
 - Of several good readings at one pressure, the first counts.
 - The limits on distance, time and gaps are inclusive, and distance is along a great circle.
+- A longitude is rounded to nine decimal places, and 190 is the same as -170, even between two rows of one station.
 - The search goes by the index's time and position, and passes over a profile that has none. Pairing goes by those in the profile's file.
 - A profile is paired with the nearest station in reach that gives an offset for either quantity. Ties go to the closest in time, and then to the first in the ship's file. A station may have many profiles.
 - A call is tried up to four times, and four profiles are fetched at once. Redirects are followed only inside the archive's URL.

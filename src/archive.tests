@@ -5,7 +5,7 @@ fn archive() -> Archive { at("https://argo.example/pub") }
 
 fn date_line() -> Region {
   noon = time.parse("2024-03-05T12:00:00Z") else panic("that's a time")
-  Region([Fix { time: noon, latitude: -30, longitude: 180 }], Separation { km: 100, time: 240h })
+  Region([Fix { time: noon, latitude: -30, longitude: -180 }], Separation { km: 100, time: 240h })
 }
 
 fn line(name: Str, longitude: Str) -> Text {

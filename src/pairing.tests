@@ -10,7 +10,7 @@ fn uniform(value: Value, pressures: [Pressure]) -> Series {
 }
 
 fn at(longitude: F64, after: Duration = 0s) -> Fix {
-  Fix { time: Moment.epoch() + after, latitude: 0, longitude }
+  place.fix(Moment.epoch() + after, 0, longitude) else panic("that's a place")
 }
 
 fn station(name: Str, fix: Fix, pressures: [Pressure] = [1000, 1100]) -> Station {
@@ -33,6 +33,23 @@ test "a dive is paired with the nearest station, even across the date line" {
 test "of casts at one place, the closest in time is chosen, and then the first" {
   stations = [station("c", at(180, 9h)), station("b", at(180, 2h)), station("a", at(180, 2h))]
   expect pair(dive(), stations, reach, method).station == "b"
+}
+
+fn chosen_of_two(a: F64, b: F64, probe: F64) -> Text {
+  (soon, late) = each((a, b), (b, a))
+  stations = [station("late", at(late, 9h)), station("soon", at(soon, 2h))]
+  pair(Dive { ..dive(), fix: at(probe) }, stations, reach, method).station
+}
+
+test "casts at one place tie, however its longitude is written" {
+  hundredths = 18_001 + 97 * each(0..185)
+  (east, west) = (F64(hundredths) / 100, F64(hundredths - 36_000) / 100)
+  expect chosen_of_two(east, west, probe: west + 0.25) == "soon"
+}
+
+test "casts that are equally far to the east and the west tie" {
+  degrees = F64(each(1..80)) / 100
+  expect chosen_of_two(180 - degrees, degrees - 180, probe: 180) == "soon"
 }
 
 test "a nearer station is passed over if it's too shallow, or too far off in time" {

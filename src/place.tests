@@ -19,6 +19,14 @@ test "the date line is no barrier, however a longitude is written" {
   expect km(at(0, 359.5), at(0, 0.5)) == "111.2"
 }
 
+type Billionths = Int where 180_000_000_000 <= it <= 360_000_000_000
+
+test "both spellings of a western longitude give the same place" (east: Billionths) {
+  spellings = [east, east - 360_000_000_000].map(units => "{Degrees.units(units)}")
+  places = spellings.map(text => at(-30, text.to_float() else panic("that's a number")))
+  expect places[0] == places[1] and places[0].longitude.units == east - 360_000_000_000
+}
+
 test "fill values aren't places" {
   expect fix(Moment.epoch(), each(-99.999, 99_999.0, F64.nan()), 0) is none
   expect fix(Moment.epoch(), 0, each(-999.999, 99_999.0, F64.nan())) is none

@@ -22,7 +22,7 @@ test "rows are gathered by station, in any order" {
   expect readings(stations[0].profile.temperature) == ["1000:5.25", "1100:4.5"]
   expect readings(stations[0].profile.salinity) == ["1000:34.3", "1100:34.4"]
   expect "{stations[1].fix.time}" == "2024-03-05T14:00:00.000Z"
-  expect (stations[1].fix.latitude, stations[1].fix.longitude) == (-31, 181)
+  expect (stations[1].fix.latitude, stations[1].fix.longitude) == (-31, -179)
 }
 
 test "flagged and missing readings are dropped, each quantity by itself" {
