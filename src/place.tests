@@ -11,6 +11,27 @@ test "distances follow great circles" {
   expect km(at(89.5, 0), at(89.5, 180)) == "111.2"
 }
 
+type Tenths = Int where -900 <= it <= 900
+
+// A point on a globe whose radius is 1.
+fn point(latitude: F64, longitude: F64) -> [F64; 3] {
+  (north, east) = (latitude.to_radians(), longitude.to_radians())
+  [north.cos() * east.cos(), north.cos() * east.sin(), north.sin()]
+}
+
+test "a distance matches the chord through the Earth, anywhere" (tenths: [Tenths; 4]) {
+  (from, to) = (F64(tenths[0]) / 10, F64(tenths[1]) / 10)
+  (start, end) = (90 + F64(tenths[2]) * 0.3, 90 + F64(tenths[3]) * 0.3)
+  (a, b) = (point(from, start), point(to, end))
+  chord = (a[0] - b[0]).hypot(a[1] - b[1]).hypot(a[2] - b[2])
+  angle = separation(at(from, start), at(to, end)).km / 6371
+  expect 0 <= angle < 3.1416 and (2 * (angle / 2).sin() - chord).abs() <= 1e-12
+}
+
+test "a profile at a station is near it, even with no reach at all" (spot: Fix) {
+  expect Region([spot], Separation { km: 0, time: 0s }).has(spot)
+}
+
 test "the date line is no barrier, however a longitude is written" {
   expect km(at(0, 179.5), at(0, -179.5)) == "111.2"
   expect km(at(0, -179.5), at(0, 179.5)) == "111.2"
