@@ -23,9 +23,16 @@ pub data Unavailable { problem: Text }
 // `damaged_lines` has the numbers of lines that couldn't be read, and may have listed a profile.
 pub data Found { choice: Choice, damaged_lines: List<Size> }
 
+spec fn Found.is_search_of(self, region: Region) -> Bool {
+  identical(@choice.region, region)
+    and @damaged_lines.size == @choice.lines.count(line => line is :damaged(_))
+}
+
 // The index has millions of lines, so it's searched as it arrives. If it breaks off, the search
 // starts again, since the archive may have rewritten it meanwhile.
 pub fn Archive.search(self, region: Region) -> Found {
+  claim if succeeds { result.is_search_of(region) }
+
   var attempts = 0
   loop {
     attempts += 1
@@ -41,6 +48,8 @@ pub fn Archive.search(self, region: Region) -> Found {
 }
 
 fn Archive.search_once(self, region: Region) -> Found {
+  claim if succeeds { result.is_search_of(region) }
+
   request = web.Request { max_body: system.no_limit, decompress: true, max_redirects: 5 }
   var call = @client.open("/ar_index_global_prof.txt", request)
   found = search_index(region, () => {
@@ -56,21 +65,31 @@ fn Archive.search_once(self, region: Region) -> Found {
 }
 
 fn search_index(region: Region, source: fn() -> List<u8>? fails web.SendResult) -> Found {
+  claim if succeeds { result.is_search_of(region) }
+
+  // The choice is made from all the lines that were read, and no others.
+  claim if succeeds {
+    every index.read_line(_) returned line {
+      any kept in result.choice.lines { identical(kept, line) }
+    }
+  }
+
+  claim if succeeds {
+    every kept in result.choice.lines {
+      any index.read_line(_) returned line { identical(kept, line) }
+    }
+  }
+
   var lines = streams.LineReader.new_fail_fast(max_line_bytes)
   while lines.next(source) and lines.line().starts_with("#") {}
   if lines.line() != index.header.bytes { fail Unavailable { problem: "it isn't an Argo index" } }
 
-  var progress = Search(), damaged_lines = List<Size>()
+  var progress = Search(region), damaged_lines = List<Size>()
   while lines.next(source) {
     if lines.line().is_empty() { continue }
-    if lines.line().utf8() is some(line) and index.parse_line(line) is some(listing) {
-      progress.add(listing.entry, is_near: listing.fix is some(fix) and region.has(fix))
-    } else {
-      damaged_lines.push(lines.number)
-
-      // Wherever it was measured, a review that it names replaces the preliminary edition.
-      for entry in index.files_named_by(lines.line()) { progress.add(entry, is_near: false) }
-    }
+    line = index.read_line(lines.line())
+    if line is :damaged(_) { damaged_lines.push(lines.number) }
+    progress.add(line)
   }
 
   Found { choice: progress.choose(), damaged_lines }

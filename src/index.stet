@@ -25,18 +25,22 @@ pub fn Entry.path(self) -> Text { "{@folder}/{@edition.letter}{@ending}" }
 // There's no fix if the probe never reported its time or position, as happens under ice.
 pub data Listing { entry: Entry, fix: Fix? }
 
+// `named` has the files whose paths can still be read.
+pub type Line = whole(Listing) | damaged(named: List<Entry>)
+
+pub fn read_line(line: [u8]) -> Line {
+  if line.utf8() is some(text) and parse_line(text) is some(listing) { return :whole(listing) }
+
+  // Two lines may have run together, so every field is tried.
+  :damaged(line.utf8_lossy().split(',').filter_map(field => parse_path(field, updated: "")))
+}
+
 // Returns none if the line is damaged.
 pub fn parse_line(line: Str) -> Listing? {
   [path, date, north, east, _, _, _, updated] = line.split(',').list() else return none
   entry = try parse_path(path, updated)
   if date.is_empty() or north.is_empty() or east.is_empty() { return Listing { entry, fix: none } }
   Listing { entry, fix: place.fix(try parse_time(date), try north.to_float(), try east.to_float()) }
-}
-
-// Returns the files whose paths can still be read in a damaged line. Two lines may have run
-// together, so every field is tried.
-pub fn files_named_by(line: [u8]) -> List<Entry> {
-  line.utf8_lossy().split(',').filter_map(field => parse_path(field, updated: ""))
 }
 
 // Reads a path such as aoml/5904321/profiles/R5904321_012D.nc, whose last D is for descending.

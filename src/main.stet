@@ -7,7 +7,7 @@ import settings
 import system
 import ./archive { Archive }
 import ./compare { Gap, LevelCount, Method, Step }
-import ./place { Region, Separation }
+import ./place { Fix, Region, Separation }
 import ./report
 import ./series { Pressure }
 import ./stations { Station }
@@ -59,6 +59,14 @@ fn run(options: Options) {
   // A run succeeds only if it has printed a report that's missing nothing.
   claim if succeeds {
     report.shortfall returned none and io.write_stdout returned _
+  }
+
+  // The profiles that are judged are those within the cruise's reach of one of its stations.
+  claim before survey.run(_, found, cruise) {
+    every spot: Fix {
+      found.choice.region.reaches(spot)
+        == any station in cruise.stations { place.is_in_reach(station.fix, spot, cruise.reach) }
+    }
   }
 
   Options { km, days, deep, step, max_gap, min_levels, .. } = options

@@ -1,59 +1,96 @@
 // Goes through the archive's index, and chooses one file for each profile that's near the ship.
-import ./index { Entry, ProfileId }
+import ./index { Entry, Line, ProfileId }
+import ./place { Region }
+
+// Whether the index puts this file within reach of a station.
+pub spec fn lists_near(lines: [Line], region: Region, entry: Entry) -> Bool {
+  any line in lines {
+    line is :whole(listing)
+      and listing.entry == entry
+      and listing.fix is some(fix)
+      and region.reaches(fix)
+  }
+}
+
+// Whether the index names a profile's reviewed edition, wherever that is, and even on a damaged
+// line.
+pub spec fn lists_review(lines: [Line], id: ProfileId) -> Bool {
+  any line in lines {
+    match line {
+      :whole(listing) => listing.entry.id == id and listing.entry.edition == :reviewed
+      :damaged(named) => any entry in named { entry.id == id and entry.edition == :reviewed }
+    }
+  }
+}
+
+pub spec fn is_superseded(lines: [Line], entry: Entry) -> Bool {
+  entry.edition == :preliminary and lists_review(lines, entry.id)
+}
 
 // A review may move a profile away from the ship, and the index is in no promised order, so every
-// reviewed profile is remembered, wherever it is. `listed` is all of the index so far.
+// reviewed profile is remembered, wherever it is. `lines` is all of the index so far.
 pub type Search {
+  pub readonly region: Region,
   near: Set<Entry> = Set(),
   reviewed: Set<ProfileId> = Set(),
-  listed: ProofOnly<List<Entry>> = proof_only([]),
+  pub readonly lines: ProofOnly<List<Line>> = proof_only([]),
 }
-  claim every entry in @near { @listed.has(entry) }
-  claim every id: ProfileId {
-    @reviewed.has(id) == any entry in @listed { entry.id == id and entry.edition == :reviewed }
+  claim every entry: Entry { @near.has(entry) == lists_near(@lines, @region, entry) }
+  claim every id: ProfileId { @reviewed.has(id) == lists_review(@lines, id) }
+
+pub fn Search.new(region: Region) -> Search {
+  claim result.lines.is_empty() and identical(result.region, region)
+
+  Search { region }
+}
+
+pub fn Search.add(edit self, line: Line) {
+  claim identical(@lines, old @lines + [line]) and identical(@region, old @region)
+
+  match line {
+    :whole(listing) => {
+      entry = listing.entry
+      if entry.edition == :reviewed { @reviewed.add(entry.id) }
+      if listing.fix is some(fix) and @region.has(fix) { @near.add(entry) }
+    }
+    :damaged(named) => {
+      @reviewed.extend(named.filter(entry => entry.edition == :reviewed).map(entry => entry.id))
+    }
   }
 
-pub fn Search.new() -> Search {
-  claim result.listed.is_empty()
-
-  Search {}
+  @lines = proof_only(@lines + [line])
 }
 
-pub fn Search.add(edit self, entry: Entry, is_near: Bool) {
-  claim @listed == old @listed + [entry]
-  claim every other: Entry {
-    @near.has(other) == ((old @near).has(other) or (is_near and other == entry))
+// What a search of `region` found in `lines`. `replaced` has the preliminary editions of reviewed
+// profiles. `copies` has files that the archive also keeps under another path, as it can after a
+// probe moves to another data centre.
+pub type Choice {
+  pub readonly chosen: Map<ProfileId, Entry>,
+  pub readonly replaced: List<Entry>,
+  pub readonly copies: List<Entry>,
+  pub readonly lines: ProofOnly<List<Line>>,
+  pub readonly region: ProofOnly<Region>,
+}
+  // A file is chosen only under its own profile's id, so no profile is chosen twice.
+  claim every id, entry in @chosen {
+    entry.id == id and lists_near(@lines, @region, entry) and not is_superseded(@lines, entry)
   }
-
-  if entry.edition == :reviewed { @reviewed.add(entry.id) }
-  if is_near { @near.add(entry) }
-  @listed = proof_only(@listed + [entry])
-}
-
-// `replaced` has the preliminary editions of reviewed profiles. `copies` has files that the archive
-// also keeps under another path, as it can after a probe moves to another data centre.
-pub data Choice { chosen: Map<ProfileId, Entry>, replaced: List<Entry>, copies: List<Entry> }
-
-spec fn Search.lists_review_of(self, entry: Entry) -> Bool {
-  entry.edition == :preliminary
-    and any other in @listed { other.id == entry.id and other.edition == :reviewed }
-}
+  // No nearby profile is missed.
+  claim every entry: Entry {
+    if lists_near(@lines, @region, entry) {
+      if is_superseded(@lines, entry) { @replaced.has(entry) } else { @chosen.has(entry.id) }
+    }
+  }
+  claim every entry in @replaced { is_superseded(@lines, entry) }
 
 fn Search.is_replaced(self, entry: Entry) -> Bool {
-  claim result == @lists_review_of(entry)
+  claim result == is_superseded(@lines, entry)
 
   entry.edition == :preliminary and @reviewed.has(entry.id)
 }
 
 pub fn Search.choose(self) -> Choice {
-  // A file is chosen only under its own profile's id, so no profile is chosen twice.
-  claim every id, entry in result.chosen {
-    entry.id == id and @near.has(entry) and not @lists_review_of(entry)
-  }
-
-  claim every entry in @near {
-    if @lists_review_of(entry) { result.replaced.has(entry) } else { result.chosen.has(entry.id) }
-  }
+  claim identical(result.lines, @lines) and identical(result.region, @region)
 
   near = @near.keys()
   current = near.filter(entry => not @is_replaced(entry))
@@ -62,12 +99,16 @@ pub fn Search.choose(self) -> Choice {
     replaced: near.filter(entry => @is_replaced(entry)),
     copies: current.filter(entry => chosen.get(entry.id)?.path() != entry.path()),
     chosen,
+    lines: @lines,
+    region: proof_only(@region),
   }
 }
 
 fn latest_of_each(entries: [Entry]) -> Map<ProfileId, Entry> {
   claim every id, entry in result { entry.id == id and entries.has(entry) }
-  claim every entry in entries { result.has(entry.id) }
+  claim every entry in entries {
+    result.get(entry.id) is some(kept) and kept.updated >= entry.updated
+  }
 
   var latest = Map<ProfileId, Entry>()
   for entry in entries {

@@ -1,4 +1,5 @@
-import ./index { Edition }
+import ./index { Edition, Listing }
+import ./place { Fix, Separation }
 
 fn entry(edition: Edition, cycle: u32, folder: Str = "aoml", updated: Str = "2024") -> Entry {
   Entry { id: ProfileId { probe: 7, cycle }, edition, folder, ending: "{cycle}", updated }
@@ -6,8 +7,13 @@ fn entry(edition: Edition, cycle: u32, folder: Str = "aoml", updated: Str = "202
 
 // Returns the paths that are chosen, replaced and copies. Each file comes with whether it's near.
 fn outcome(files: [(Entry, Bool)]) -> Text {
-  var search = Search()
-  for (file, is_near) in each(copy files, files.reversed()) { search.add(file, is_near) }
+  ship = Fix { time: Moment.epoch(), latitude: 0, longitude: 0 }
+  var search = Search(Region([ship], Separation { km: 100, time: 240h }))
+  for (file, is_near) in each(copy files, files.reversed()) {
+    fix = if is_near { ship } else { Fix { ..ship, latitude: 1 } }
+    search.add(:whole(Listing { entry: file, fix }))
+  }
+
   choice = search.choose()
   [choice.chosen.values(), choice.replaced, choice.copies]
     .map(entries => entries.map(file => file.path()).sorted().join(" "))

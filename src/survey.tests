@@ -1,8 +1,9 @@
 import web
 import ./argo_samples
 import ./compare
-import ./index { Edition, ProfileId }
+import ./index { Edition, Listing, ProfileId }
 import ./netcdf_writer
+import ./place { Region }
 import ./search { Search }
 
 fn cruise() -> Cruise {
@@ -29,8 +30,9 @@ fn file(probe: u32, cycle: u32, mode: Str) -> List<u8> {
 }
 
 fn survey_of(listed: [Entry], files: [(Str, List<u8>)]) -> Survey {
-  var progress = Search(), http = web.FakeHttp {}
-  for near in listed { progress.add(near, true) }
+  fix = cruise().stations[0].fix
+  var progress = Search(Region([fix], cruise().reach)), http = web.FakeHttp {}
+  for near in listed { progress.add(:whole(Listing { entry: near, fix })) }
   for (name, bytes) in files {
     var reply = web.reply(200)
     if edit reply is :response(response) { response.body = bytes }
