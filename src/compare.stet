@@ -62,6 +62,9 @@ pub fn matches(ship: Series, probe: Series, method: Method) -> List<Match> {
     ship.covers(found.level, method.max_gap) and probe.covers(found.level, method.max_gap)
   }
 
+  // A probe that never reached deep water has none.
+  claim if probe.readings.all(reading => reading.pressure < method.deep) { result.is_empty() }
+
   // No level is skipped or counted twice.
   claim every level: Pressure {
     if method.is_level(level)

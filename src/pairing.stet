@@ -1,7 +1,7 @@
 // Pairs a probe's dive with one of the ship's stations, or says why none will do.
 import ./argo { Dive }
 import ./compare { Comparison, Method, Quantity }
-import ./place { Separation }
+import ./place { Fix, Separation }
 import ./series { Pressure }
 import ./stations { Station }
 
@@ -37,38 +37,139 @@ fn compare_with(dive: Dive, station: Station, separation: Separation, method: Me
   }
 }
 
+// A station, by its position in the ship's file, and how far it is from a dive.
+data Candidate { at: Size, separation: Separation }
+
+// The nearest goes first. Ties go to the closest in time, and then to the first in the file.
+spec fn goes_before(a: Separation, a_at: Int, b: Separation, b_at: Int) -> Bool {
+  a.km < b.km or (a.km == b.km and (a.time < b.time or (a.time == b.time and a_at <= b_at)))
+}
+
+fn nearest_first(stations: [Station], fix: Fix, reach: Separation) -> List<Candidate> {
+  claim every found in result {
+    found.at < stations.size
+      and place.is_in_reach(stations[found.at].fix, fix, reach)
+      and identical(found.separation, place.separation(stations[found.at].fix, fix))
+  }
+
+  claim every at, station in stations {
+    if place.is_in_reach(station.fix, fix, reach) { result.any(found => found.at == at) }
+  }
+
+  claim every later, far in result {
+    every near in result[..=later] {
+      goes_before(near.separation, near.at, far.separation, far.at)
+    }
+  }
+
+  var nearby = List<Candidate>()
+  for at, station in stations {
+    separation = place.separation(station.fix, fix)
+    if separation.is_within(reach) { nearby.push(Candidate { at, separation }) }
+  }
+
+  prove every found in nearby { found.separation.km <= reach.km }
+  sorted = nearby.sorted_by(found => (found.separation.km, found.separation.time, found.at))
+  prove every found in sorted { not found.separation.km.is_nan() }
+  prove every later, far in sorted {
+    every near in sorted[..later] { not (far.separation.km < near.separation.km) }
+  }
+
+  sorted
+}
+
+spec fn gives_offset(dive: Dive, station: Station, method: Method) -> Bool {
+  (ship, probe) = (station.profile, dive.profile)
+  compare.matches(ship.temperature, probe.temperature, method).size >= method.min_levels
+    or compare.matches(ship.salinity, probe.salinity, method).size >= method.min_levels
+}
+
+spec fn will_do(dive: Dive, station: Station, reach: Separation, method: Method) -> Bool {
+  dive.fix is some(fix)
+    and place.is_in_reach(station.fix, fix, reach)
+    and gives_offset(dive, station, method)
+}
+
+// Whether no station that will do goes before the one at `at`.
+spec fn is_best(
+  at: Int,
+  dive: Dive,
+  stations: [Station],
+  reach: Separation,
+  method: Method,
+) -> Bool {
+  0 <= at < stations.size
+    and dive.fix is some(fix)
+    and will_do(dive, stations[at], reach, method)
+    and every other_at, other in stations {
+      if will_do(dive, other, reach, method) {
+        goes_before(
+          place.separation(stations[at].fix, fix),
+          at,
+          place.separation(other.fix, fix),
+          other_at,
+        )
+      }
+    }
+}
+
+spec fn Pairing.is_of(self, dive: Dive, station: Station, method: Method) -> Bool {
+  (ship, probe) = (station.profile, dive.profile)
+  @station == station.name
+    and dive.fix is some(fix)
+    and identical(@separation, place.separation(station.fix, fix))
+    and @is_adjusted == dive.is_adjusted
+    and @temperature == compare.compare(ship.temperature, probe.temperature, method)
+    and @salinity == compare.compare(ship.salinity, probe.salinity, method)
+}
+
 // Chooses the nearest station within reach that gives an offset, so a shallow cast doesn't hide a
-// deep one that's a little further away. Ties go to the closest in time, and then to the first.
+// deep one that's a little further away.
 pub fn pair(dive: Dive, stations: [Station], reach: Separation, method: Method) -> Pairing {
+  // A dive is rejected only if no station will do.
+  claim if fails {
+    every station in stations { not will_do(dive, station, reach, method) }
+  }
+
   claim if succeeds {
     result.temperature.offset is not none or result.salinity.offset is not none
   }
 
   claim if succeeds {
-    any station in stations {
-      station.name == result.station
-        and result.temperature
-          == compare.compare(station.profile.temperature, dive.profile.temperature, method)
-        and result.salinity
-          == compare.compare(station.profile.salinity, dive.profile.salinity, method)
+    any at, station in stations {
+      is_best(at, dive, stations, reach, method) and result.is_of(dive, station, method)
     }
   }
 
-  fix = dive.fix else fail Mismatch.flagged_fix
-  var nearby = List<(Size, Separation)>()
-  for at, station in stations {
-    separation = place.separation(station.fix, fix)
-    if separation.is_within(reach) { nearby.push((at, separation)) }
+  // Each reason is true.
+  claim (fails :flagged_fix) == (dive.fix is none)
+  claim if fails :out_of_reach and dive.fix is some(fix) {
+    every station in stations { not place.is_in_reach(station.fix, fix, reach) }
   }
 
+  claim if fails :no_good_readings { deepest_reading(dive) is none }
+  claim if fails :too_shallow(deepest) {
+    deepest < method.deep and deepest_reading(dive) == deepest
+  }
+
+  claim if fails :too_few_levels(most) { most < method.min_levels }
+
+  fix = dive.fix else fail Mismatch.flagged_fix
+  nearby = nearest_first(stations, fix, reach)
   if nearby.is_empty() { fail Mismatch.out_of_reach }
   deepest = deepest_reading(dive) else fail Mismatch.no_good_readings
   if deepest < method.deep { fail Mismatch.too_shallow(deepest) }
 
   var most_levels: Size = 0
-  for (at, separation) in nearby.sorted_by(((_, apart)) => (apart.km, apart.time)) {
-    pairing = compare_with(dive, stations[at], separation, method)
-    if Quantity.all.any(quantity => pairing.of(quantity).offset is not none) { return pairing }
+  for tried, candidate in nearby {
+    invariant every found in nearby[..tried] { not gives_offset(dive, stations[found.at], method) }
+
+    pairing = compare_with(dive, stations[candidate.at], candidate.separation, method)
+    if Quantity.all.any(quantity => pairing.of(quantity).offset is not none) {
+      prove is_best(candidate.at, dive, stations, reach, method)
+      return pairing
+    }
+
     for quantity in Quantity.all {
       most_levels = max(most_levels, pairing.of(quantity).matches.size)
     }
@@ -78,5 +179,12 @@ pub fn pair(dive: Dive, stations: [Station], reach: Separation, method: Method) 
 }
 
 fn deepest_reading(dive: Dive) -> Pressure? {
+  spec readings = dive.profile.temperature.readings + dive.profile.salinity.readings
+  claim (result is none) == readings.is_empty()
+  claim if result is some(deepest) {
+    readings.any(reading => reading.pressure == deepest)
+      and readings.all(reading => reading.pressure <= deepest)
+  }
+
   Quantity.all.filter_map(quantity => dive.profile.of(quantity).readings.last()?.pressure).max()
 }
