@@ -69,6 +69,10 @@ fn run(options: Options) {
     }
   }
 
+  claim before report.write(results, _) {
+    any Archive.search(_, _) returned found { results.accounts_for(found) }
+  }
+
   Options { km, days, deep, step, max_gap, min_levels, .. } = options
   cruise = Cruise {
     stations: read_stations(options.stations),

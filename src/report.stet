@@ -7,6 +7,8 @@ import ./series { Decibars }
 import ./survey { Cruise, Survey }
 
 pub fn write(results: Survey, cruise: Cruise) -> Text {
+  proved require results.has_each_profile_once()
+
   [
     summary(results, cruise),
     offsets_table(results),
@@ -47,11 +49,13 @@ pub fn shortfall(results: Survey) -> Text? {
 }
 
 fn offsets_table(results: Survey) -> Text {
+  proved require results.has_each_profile_once()
+
   rows = results.probes().map(probe => {
     var row: List<Text> = ["{probe}"]
     for quantity in Quantity.all {
-      offsets = results.offsets(probe, quantity)
-      row += [signed(compare.typical(offsets)), "{offsets.size}"]
+      typical = results.typical(probe, quantity)
+      row += [signed(typical.offset), "{typical.profiles}"]
     }
 
     row

@@ -6,6 +6,7 @@ import ./compare { Method, Offset, Quantity }
 import ./index { Entry }
 import ./pairing { Mismatch, Pairing }
 import ./place { Separation }
+import ./search
 import ./stations { Station }
 
 // The archives are shared by everyone, so this is modest.
@@ -24,11 +25,37 @@ pub data Survey {
   damaged_lines: List<Size> = [],
 }
 
+pub spec fn Survey.has_each_profile_once(self) -> Bool {
+  every later in 0..@outcomes.size {
+    every earlier in 0..later { @outcomes[earlier].entry.id != @outcomes[later].entry.id }
+  }
+}
+
+// Whether this has an outcome for just the profiles that were found, and none of them is from a
+// preliminary edition whose review is in the index.
+pub spec fn Survey.accounts_for(self, found: Found) -> Bool {
+  (every id, _ in found.choice.chosen { @outcomes.any(outcome => outcome.entry.id == id) })
+    and (every outcome in @outcomes {
+      found.choice.chosen.has(outcome.entry.id)
+        and not search.is_superseded(found.choice.lines, outcome.entry)
+    })
+    and @damaged_lines == found.damaged_lines
+}
+
 pub fn run(source: Archive, found: Found, cruise: Cruise) -> Survey {
   // No chosen profile is left out or judged twice.
   claim result.outcomes.size == found.choice.chosen.size
   claim every at, listed in found.choice.chosen.values() {
     result.outcomes[at].entry.id == listed.id
+  }
+
+  claim result.has_each_profile_once() and result.accounts_for(found)
+
+  // Each outcome is the verdict on the file that it names.
+  claim every outcome in result.outcomes {
+    any Archive.download(_, _) returned download {
+      outcome.entry == download.entry and identical(outcome.verdict, judge(download, cruise))
+    }
   }
 
   chosen = found.choice.chosen.values()
@@ -46,6 +73,20 @@ pub fn run(source: Archive, found: Found, cruise: Cruise) -> Survey {
 }
 
 fn judge(download: Download, cruise: Cruise) -> Verdict {
+  claim if download.body is :bytes(bytes) and argo.read(bytes, download.entry.id) returns dive {
+    match result {
+      :paired(paired) => pairing.pair(
+        dive, cruise.stations, cruise.reach, cruise.method,
+      ) returns best and identical(paired, best)
+      :rejected(reason) => pairing.pair(
+        dive, cruise.stations, cruise.reach, cruise.method,
+      ) fails mismatch and reason == mismatch
+      :unavailable(_) => false
+    }
+  } else {
+    result is :unavailable(_)
+  }
+
   dive = match download.body {
     :bytes(bytes) => argo.read(bytes, download.entry.id) catch e { return :unavailable(e.problem) }
     :missing => return :unavailable("the archive lists it, but doesn't have it")
@@ -65,14 +106,58 @@ pub fn Survey.is_complete(self) -> Bool { @unavailable_count() == 0 and @damaged
 
 // Returns the probes that have a pairing, in order.
 pub fn Survey.probes(self) -> List<u32> {
+  claim every probe: u32 {
+    result.has(probe) == any outcome in @outcomes {
+      outcome.entry.id.probe == probe and outcome.verdict is :paired(_)
+    }
+  }
+
+  claim every at in 1..result.size { result[at - 1] < result[at] }
+
   paired = @outcomes.filter(outcome => outcome.verdict is :paired(_))
   Set.of(paired.map(outcome => outcome.entry.id.probe)).keys().sorted()
 }
 
+spec fn Outcome.offset_of(self, quantity: Quantity) -> Offset? {
+  :paired(paired) = @verdict else return none
+  match quantity {
+    :temperature => paired.temperature.offset
+    :salinity => paired.salinity.offset
+  }
+}
+
+// The outcomes that count toward a probe's offset.
+spec fn Survey.counted(self, probe: u32, quantity: Quantity) -> [Outcome] {
+  @outcomes.filter(
+    outcome => outcome.entry.id.probe == probe and outcome.offset_of(quantity) is not none
+  )
+}
+
 // Returns the offset from each of a probe's pairings that has one.
-pub fn Survey.offsets(self, probe: u32, quantity: Quantity) -> List<Offset> {
+fn Survey.offsets(self, probe: u32, quantity: Quantity) -> List<Offset> {
+  spec counted = @counted(probe, quantity)
+  claim result.size == counted.size
+  claim every at, outcome in counted { result[at] == outcome.offset_of(quantity) }
+
   @outcomes.filter_map(outcome => match outcome.verdict {
     :paired(paired) if outcome.entry.id.probe == probe => paired.of(quantity).offset
     else => none
   })
+}
+
+// A probe's typical offset, and the number of profiles that it comes from.
+pub data Typical { offset: Offset?, profiles: Size }
+
+pub fn Survey.typical(self, probe: u32, quantity: Quantity) -> Typical {
+  proved require @has_each_profile_once()
+  claim result.offset == compare.typical(@offsets(probe, quantity))
+
+  // The count is of different profiles, so two editions or copies of one never both count.
+  spec counted = @counted(probe, quantity)
+  claim result.profiles == counted.size and every later in 0..result.profiles {
+    every earlier in 0..later { counted[earlier].entry.id != counted[later].entry.id }
+  }
+
+  offsets = @offsets(probe, quantity)
+  Typical { offset: compare.typical(offsets), profiles: offsets.size }
 }

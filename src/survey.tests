@@ -53,6 +53,7 @@ test "each probe has the offsets of its own pairings" {
   expect survey.offsets(7, :salinity) == [0.01, 0.059]
   expect survey.offsets(8, :salinity) == [0.01]
   expect survey.offsets(7, :temperature).is_empty()
+  expect survey.typical(7, :salinity) == Typical { offset: 0.0345, profiles: 2 }
 }
 
 test "a review that the index doesn't list replaces the preliminary edition" {
@@ -60,6 +61,16 @@ test "a review that the index doesn't list replaces the preliminary edition" {
   survey = survey_of([listed], [("D7_1", file(7, 1, "D")), ("R7_1", file(7, 1, "R"))])
   expect survey.offsets(7, :salinity) == [0.01]
   expect survey.replaced == [listed]
+}
+
+test "a profile counts once, however many editions and copies of it are listed" {
+  (preliminary, review) = (entry(:preliminary, 7, 1), entry(:reviewed, 7, 1))
+  older_copy = Entry { ..each(preliminary, review), folder: "bodc" }
+  latest = Entry { ..review, updated: "2025" }
+  listed: List<Entry> = [preliminary, older_copy, latest, preliminary, review]
+  files = [("D7_1", file(7, 1, "D")), ("R7_1", file(7, 1, "R"))]
+  survey = survey_of(each(listed, listed.reversed()), files)
+  expect survey.typical(7, :salinity) == Typical { offset: 0.01, profiles: 1 }
 }
 
 test "a missing or damaged file makes the survey incomplete, and the rest still count" {
