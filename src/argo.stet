@@ -17,7 +17,76 @@ table variable_of(quantity: Quantity) -> Str {
 // Argo's flags for good and probably good.
 fn is_good(flag: u8) -> Bool { flag is '1' | '2' }
 
+// The number at one level of a variable, if its flag there is 1 or 2.
+spec fn good_number(file: Dataset, name: Str, flags_name: Str, at: Size) -> F64? {
+  if file.first_numbers(name) returns numbers
+      and file.first_chars(flags_name) returns flags
+      and flags.get(at) is some('1' | '2') {
+    numbers.get(at)
+  } else {
+    none
+  }
+}
+
+// The reading at one of the file's levels, if it's possible, and both it and its pressure are good.
+spec fn good_reading(file: Dataset, quantity: Quantity, is_adjusted: Bool, at: Size) -> Sample? {
+  decibars = try if is_adjusted {
+    good_number(file, "PRES_ADJUSTED", "PRES_ADJUSTED_QC", at)
+  } else {
+    good_number(file, "PRES", "PRES_QC", at)
+  }
+
+  number = try match (quantity, is_adjusted) {
+    (:temperature, false) => good_number(file, "TEMP", "TEMP_QC", at)
+    (:temperature, true) => good_number(file, "TEMP_ADJUSTED", "TEMP_ADJUSTED_QC", at)
+    (:salinity, false) => good_number(file, "PSAL", "PSAL_QC", at)
+    (:salinity, true) => good_number(file, "PSAL_ADJUSTED", "PSAL_ADJUSTED_QC", at)
+  }
+
+  Sample { pressure: try compare.pressure_of(decibars), value: try quantity.value_of(number) }
+}
+
+// Whether a series has only the file's good readings, and one at each depth that has any.
+spec fn follows_flags(
+  series: Series,
+  file: Dataset,
+  quantity: Quantity,
+  is_adjusted: Bool,
+) -> Bool {
+  (every reading in series.readings {
+    any at: Size { good_reading(file, quantity, is_adjusted, at) == reading }
+  })
+    and every at: Size {
+      if good_reading(file, quantity, is_adjusted, at) is some(good) {
+        series.readings.any(reading => reading.pressure == good.pressure)
+      }
+    }
+}
+
+spec fn has_good_fix(file: Dataset) -> Bool {
+  file.first_chars("JULD_QC") returns time_flags
+    and file.first_chars("POSITION_QC") returns position_flags
+    and every flag in time_flags + position_flags { flag is '1' | '2' | '5' }
+}
+
 pub fn read(bytes: [u8], expected: ProfileId) -> Dive {
+  claim if succeeds {
+    netcdf.open(bytes) returns file
+      and follows_flags(result.profile.temperature, file, :temperature, result.is_adjusted)
+      and if file.has("PSAL") {
+        follows_flags(result.profile.salinity, file, :salinity, result.is_adjusted)
+      } else {
+        result.profile.salinity.readings.is_empty()
+      }
+  }
+
+  claim if succeeds {
+    netcdf.open(bytes) returns file
+      and file.first_chars("DATA_MODE") returns mode
+      and result.is_adjusted == (mode != "R")
+      and (result.fix is none or has_good_fix(file))
+  }
+
   file = netcdf.open(bytes)
   if not holds(file, expected) { fail Malformed { problem: "it holds another profile" } }
   is_adjusted = match file.first_chars("DATA_MODE") {
@@ -47,6 +116,8 @@ fn holds(file: Dataset, id: ProfileId) -> Bool {
 const days_from_1950_to_1970 = 7305.0
 
 fn read_fix(file: Dataset) -> Fix? {
+  claim if succeeds and result is not none { has_good_fix(file) }
+
   for flags in ["JULD_QC", "POSITION_QC"] {
     // A 5 means that a reviewer corrected it.
     if not file.first_chars(flags).all(flag => is_good(flag) or flag == '5') { return none }
@@ -75,6 +146,8 @@ fn read_column(file: Dataset, raw_name: Str, is_adjusted: Bool) -> Column {
 }
 
 fn read_series(file: Dataset, quantity: Quantity, is_adjusted: Bool) -> Series {
+  claim if succeeds { follows_flags(result, file, quantity, is_adjusted) }
+
   pressures = read_column(file, "PRES", is_adjusted)
   values = read_column(file, variable_of(quantity), is_adjusted)
   if values.numbers.size != pressures.numbers.size {
@@ -82,8 +155,30 @@ fn read_series(file: Dataset, quantity: Quantity, is_adjusted: Bool) -> Series {
   }
 
   // A missing reading is filled with 99999, so it's dropped along with any other impossible one.
+  prove every at: Size {
+    good_reading(file, quantity, is_adjusted, at)
+      == if at < pressures.numbers.size
+          and is_good(pressures.flags[at])
+          and is_good(values.flags[at])
+          and compare.pressure_of(pressures.numbers[at]) is some(pressure)
+          and quantity.value_of(values.numbers[at]) is some(value) {
+            Sample { pressure, value }
+          } else {
+            none
+          }
+  }
+
   var samples = List<Sample>()
   for at, decibars in pressures.numbers {
+    invariant every sample in samples {
+      sample.is_flagged
+        or any done: Size { good_reading(file, quantity, is_adjusted, done) == sample }
+    }
+
+    invariant every done in 0..at {
+      if good_reading(file, quantity, is_adjusted, done) is some(good) { samples.has(good) }
+    }
+
     pressure = compare.pressure_of(decibars) else continue
     value = quantity.value_of(values.numbers[at]) else continue
     is_flagged = not (is_good(pressures.flags[at]) and is_good(values.flags[at]))
