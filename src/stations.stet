@@ -28,8 +28,48 @@ const columns: List<Text> = [
 // A station whose rows are still being read.
 data Cast { fix: Fix, temperatures: List<Sample> = [], salinities: List<Sample> = [] }
 
+// Whether a flag is blank, 1 or 2, or the file has no such column.
+spec fn is_good(row: csv.Reader, flag_column: Str) -> Bool {
+  flag = row.get(flag_column) else return true
+  flag.trim().is_empty()
+    or (flag.trim().to_float() is some(number) and (number == 1 or number == 2))
+}
+
+spec fn has_good_pressure(row: csv.Reader) -> Bool {
+  is_good(row, "pressure_flag") and is_good(row, "depth_flag")
+}
+
+spec fn has_good_value(row: csv.Reader, quantity: Quantity) -> Bool {
+  match quantity {
+    :temperature => is_good(row, "temperature_flag")
+    :salinity => is_good(row, "salinity_flag")
+  }
+}
+
+// Whether a sample was read from one of this station's rows, whose flags are good.
+spec fn is_from_good_row(name: Str, quantity: Quantity, sample: Sample) -> Bool {
+  any read_sample(row, asked, _) returned some(given) {
+    asked == quantity
+      and given == sample
+      and cell(row, "station") == name
+      and has_good_pressure(row)
+      and has_good_value(row, quantity)
+  }
+}
+
 // Returns the stations in the order that they first appear.
 pub fn read(text: Str) -> List<Station> {
+  claim if succeeds {
+    every station in result {
+      (every reading in station.profile.temperature.readings {
+        is_from_good_row(station.name, :temperature, reading)
+      })
+        and (every reading in station.profile.salinity.readings {
+          is_from_good_row(station.name, :salinity, reading)
+        })
+    }
+  }
+
   casts = read_casts(text) catch csv.ParseError(e) {
     fail Invalid { line: e.line, problem: "{e.kind.message()}" }
   }
@@ -45,12 +85,23 @@ pub fn read(text: Str) -> List<Station> {
   })
 }
 
+spec fn are_from_good_rows(casts: Map<Text, Cast>) -> Bool {
+  every name, cast in casts {
+    (every sample in cast.temperatures { is_from_good_row(name, :temperature, sample) })
+      and (every sample in cast.salinities { is_from_good_row(name, :salinity, sample) })
+  }
+}
+
 fn read_casts(text: Str) -> Map<Text, Cast> {
+  claim if succeeds { are_from_good_rows(result) }
+
   var row = csv.named_reader(text, ','), casts = Map<Text, Cast>()
   row.rename_columns(name => name.trim().lower_ascii())
   if header_problem(row.names) is some(problem) { fail Invalid { line: 1, problem } }
 
   while row.next() {
+    invariant are_from_good_rows(casts)
+
     if row.row.all(cell => cell.is_blank()) { continue }  // Spreadsheets leave such rows.
     name = cell(row, "station") else fail invalid(row, "the station has no name")
     fix = read_fix(row)
@@ -115,6 +166,8 @@ fn read_fix(row: csv.Reader) -> Fix {
 
 // Only a blank means that there's no flag. NaN and -999 don't vouch for a reading.
 fn is_flagged(row: csv.Reader, column: Str) -> Bool {
+  claim if succeeds { result == not is_good(row, "{column}_flag") }
+
   if cell(row, "{column}_flag") is none { return false }
   flag = read_number(row, "{column}_flag") else return true
   flag != 1 and flag != 2
@@ -122,6 +175,8 @@ fn is_flagged(row: csv.Reader, column: Str) -> Bool {
 
 // A flagged cell isn't read at all, since it may hold anything.
 fn read_pressure(row: csv.Reader, latitude: F64) -> Pressure? {
+  claim if succeeds and result is not none { has_good_pressure(row) }
+
   if is_flagged(row, "pressure") or is_flagged(row, "depth") { return none }
   decibars =
     read_number(row, "pressure") else pressure_at_depth(try read_number(row, "depth"), latitude)
@@ -129,6 +184,16 @@ fn read_pressure(row: csv.Reader, latitude: F64) -> Pressure? {
 }
 
 fn read_sample(row: csv.Reader, quantity: Quantity, pressure: Pressure) -> Sample? {
+  claim if succeeds and result is not none { has_good_value(row, quantity) }
+  claim if succeeds
+      and has_good_value(row, quantity)
+      and read_number(row, quantity.name) returns some(number) {
+    result is some(sample)
+      and sample.value == quantity.value_of(number)
+      and sample.pressure == pressure
+      and not sample.is_flagged
+  }
+
   if is_flagged(row, quantity.name) { return none }
   value = quantity.value_of(try read_number(row, quantity.name)) else {
     range = "{F64(quantity.lowest)} to {F64(quantity.highest)}"
