@@ -119,6 +119,18 @@ pub fn Archive.download(self, listed: Entry) -> Download {
 }
 
 fn Archive.fetch(self, listed: Entry, edition: Edition) -> Body {
+  claim if result is :missing {
+    any web.Client.send(_, _, _) returned reply {
+      reply is :response(response) and response.status == 404
+    }
+  }
+
+  claim if result is :bytes(bytes) {
+    any web.Client.send(_, _, _) returned reply {
+      reply is :response(response) and response.status == 200 and response.body == bytes
+    }
+  }
+
   path = web.object_path("/dac/", Entry { ..listed, edition }.path())
     else return :failed("its path isn't one inside the archive")
   match take @client.send(path, web.Request { max_redirects: 5 }) {

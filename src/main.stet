@@ -61,6 +61,19 @@ fn run(options: Options) {
     report.shortfall returned none and io.write_stdout returned _
   }
 
+  claim if succeeds {
+    every survey.run(_, _, _) returned results { results.is_complete() }
+  }
+
+  // What's printed is the report on the survey that was made.
+  claim before io.write_stdout(text) {
+    any survey.run(_, _, _) returned results {
+      any report.write(given, _) returned written {
+        identical(given, results) and text == written.bytes
+      }
+    }
+  }
+
   // The profiles that are judged are those within the cruise's reach of one of its stations.
   claim before survey.run(_, found, cruise) {
     every spot: Fix {
@@ -97,6 +110,8 @@ fn run(options: Options) {
 }
 
 fn main() -> u8 {
+  claim if run failed _ { result != 0 }
+
   options = cli.read<Options>("floats") catch e { return cli.report(e) }
   run(options) catch failure {
     return io.report(failure.trouble.exit_code, "floats: {system.unquoted_line(failure.message)}")

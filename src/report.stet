@@ -8,6 +8,7 @@ import ./survey { Cruise, Survey }
 
 pub fn write(results: Survey, cruise: Cruise) -> Text {
   proved require results.has_each_profile_once()
+  claim results.is_complete() or result.contains("INCOMPLETE: ")
 
   [
     summary(results, cruise),
@@ -18,6 +19,8 @@ pub fn write(results: Survey, cruise: Cruise) -> Text {
 }
 
 fn summary(results: Survey, cruise: Cruise) -> Text {
+  claim results.is_complete() or result.contains("INCOMPLETE: ")
+
   profiles = results.outcomes.size.with_noun("profile", "profiles")
   stations = cruise.stations.size.with_noun("station", "stations")
   reach = "{cruise.reach.km} km and {days(cruise.reach.time)} days"

@@ -102,7 +102,13 @@ pub fn Survey.unavailable_count(self) -> Size {
   @outcomes.count(outcome => outcome.verdict is :unavailable(_))
 }
 
-pub fn Survey.is_complete(self) -> Bool { @unavailable_count() == 0 and @damaged_lines.is_empty() }
+pub fn Survey.is_complete(self) -> Bool {
+  claim result
+    == (@damaged_lines.is_empty()
+      and every outcome in @outcomes { outcome.verdict is :paired(_) | :rejected(_) })
+
+  @unavailable_count() == 0 and @damaged_lines.is_empty()
+}
 
 // Returns the probes that have a pairing, in order.
 pub fn Survey.probes(self) -> List<u32> {
