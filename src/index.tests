@@ -31,3 +31,20 @@ test "a name has to be a profile's" {
   name = each("BD7_001.nc", "D7_001.txt", "D7.nc", "D7_001DD.nc", "D-7_001.nc", "D7_99999999999.nc")
   expect parse_path("bodc/7/profiles/{name}", "") is none
 }
+
+test "whatever happens after its path, a line names its file" (changes: List<(u8, u8)>, cut: u8) {
+  var tail = concat(["19970729200300,0.267,-16.032,{rest}"])
+  for (at, byte) in changes { tail[at % tail.size] = byte }
+  tail.truncate(each(tail.size, cut % tail.size))
+  first = match read_line(concat([file, ",", tail])) {
+    :whole(listing) => listing.entry
+    :damaged(named) => named[0]
+  }
+
+  expect (first.path(), first.edition) == (file, :reviewed)
+  expect first.id == ProfileId { probe: 13_857, cycle: 1 }
+}
+
+test "a line whose path is damaged names no file" {
+  expect read_line("{file[..file.size - 4]},19970729200300,0.267,-16.032,{rest}") == :damaged([])
+}
