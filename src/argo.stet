@@ -154,7 +154,6 @@ fn read_series(file: Dataset, quantity: Quantity, is_adjusted: Bool) -> Series {
     fail Malformed { problem: "its {variable_of(quantity)} doesn't match its pressures" }
   }
 
-  // A missing reading is filled with 99999, so it's dropped along with any other impossible one.
   prove every at: Size {
     good_reading(file, quantity, is_adjusted, at)
       == if at < pressures.numbers.size
@@ -168,6 +167,7 @@ fn read_series(file: Dataset, quantity: Quantity, is_adjusted: Bool) -> Series {
           }
   }
 
+  // A missing reading is filled with 99999, so it's dropped along with any other impossible one.
   var samples = List<Sample>()
   for at, decibars in pressures.numbers {
     invariant every sample in samples {

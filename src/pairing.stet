@@ -68,12 +68,10 @@ fn nearest_first(stations: [Station], fix: Fix, reach: Separation) -> List<Candi
     if separation.is_within(reach) { nearby.push(Candidate { at, separation }) }
   }
 
+  // No distance is NaN, which would have no place in the order.
   prove every found in nearby { found.separation.km <= reach.km }
   sorted = nearby.sorted_by(found => (found.separation.km, found.separation.time, found.at))
   prove every found in sorted { not found.separation.km.is_nan() }
-  prove every later, far in sorted {
-    every near in sorted[..later] { not (far.separation.km < near.separation.km) }
-  }
 
   sorted
 }

@@ -1,7 +1,7 @@
 // Fetches and judges every profile that a search found, and works out each probe's offset.
 import tasks
 import ./archive { Archive, Download, Found }
-import ./argo
+import ./argo { Dive }
 import ./compare { Method, Offset, Quantity }
 import ./index { Entry }
 import ./pairing { Mismatch, Pairing }
@@ -72,17 +72,18 @@ pub fn run(source: Archive, found: Found, cruise: Cruise) -> Survey {
   Survey { outcomes, replaced, copies: found.choice.copies, damaged_lines: found.damaged_lines }
 }
 
+spec fn is_verdict_on(dive: Dive, cruise: Cruise, verdict: Verdict) -> Bool {
+  Cruise { stations, reach, method } = cruise
+  match verdict {
+    :paired(given) => pairing.pair(dive, stations, reach, method) returns p and identical(given, p)
+    :rejected(reason) => pairing.pair(dive, stations, reach, method) fails e and reason == e
+    :unavailable(_) => false
+  }
+}
+
 fn judge(download: Download, cruise: Cruise) -> Verdict {
   claim if download.body is :bytes(bytes) and argo.read(bytes, download.entry.id) returns dive {
-    match result {
-      :paired(paired) => pairing.pair(
-        dive, cruise.stations, cruise.reach, cruise.method,
-      ) returns best and identical(paired, best)
-      :rejected(reason) => pairing.pair(
-        dive, cruise.stations, cruise.reach, cruise.method,
-      ) fails mismatch and reason == mismatch
-      :unavailable(_) => false
-    }
+    is_verdict_on(dive, cruise, result)
   } else {
     result is :unavailable(_)
   }
