@@ -111,6 +111,7 @@ fn run(options: Options) {
 
 fn main() -> u8 {
   claim if run failed _ { result != 0 }
+  claim if result == 0 { run returned _ or cli.report called }  // The second is for --help.
 
   options = cli.read<Options>("floats") catch e { return cli.report(e) }
   run(options) catch failure {

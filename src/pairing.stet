@@ -76,16 +76,19 @@ fn nearest_first(stations: [Station], fix: Fix, reach: Separation) -> List<Candi
   sorted
 }
 
-spec fn gives_offset(dive: Dive, station: Station, method: Method) -> Bool {
+// The most common levels that either quantity has.
+spec fn shared_levels(dive: Dive, station: Station, method: Method) -> Int {
   (ship, probe) = (station.profile, dive.profile)
-  compare.matches(ship.temperature, probe.temperature, method).size >= method.min_levels
-    or compare.matches(ship.salinity, probe.salinity, method).size >= method.min_levels
+  max(
+    compare.matches(ship.temperature, probe.temperature, method).size,
+    compare.matches(ship.salinity, probe.salinity, method).size,
+  )
 }
 
 spec fn will_do(dive: Dive, station: Station, reach: Separation, method: Method) -> Bool {
   dive.fix is some(fix)
     and place.is_in_reach(station.fix, fix, reach)
-    and gives_offset(dive, station, method)
+    and shared_levels(dive, station, method) >= method.min_levels
 }
 
 // Whether no station that will do goes before the one at `at`.
@@ -150,7 +153,11 @@ pub fn pair(dive: Dive, stations: [Station], reach: Separation, method: Method) 
     deepest < method.deep and deepest_reading(dive) == deepest
   }
 
-  claim if fails :too_few_levels(most) { most < method.min_levels }
+  claim if fails :too_few_levels(most) and dive.fix is some(fix) {
+    most < method.min_levels and every station in stations {
+      if place.is_in_reach(station.fix, fix, reach) { shared_levels(dive, station, method) <= most }
+    }
+  }
 
   fix = dive.fix else fail Mismatch.flagged_fix
   nearby = nearest_first(stations, fix, reach)
@@ -160,7 +167,10 @@ pub fn pair(dive: Dive, stations: [Station], reach: Separation, method: Method) 
 
   var most_levels: Size = 0
   for tried, candidate in nearby {
-    invariant every found in nearby[..tried] { not gives_offset(dive, stations[found.at], method) }
+    invariant most_levels < method.min_levels
+    invariant every found in nearby[..tried] {
+      shared_levels(dive, stations[found.at], method) <= most_levels
+    }
 
     pairing = compare_with(dive, stations[candidate.at], candidate.separation, method)
     if Quantity.all.any(quantity => pairing.of(quantity).offset is not none) {

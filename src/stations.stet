@@ -70,6 +70,17 @@ pub fn read(text: Str) -> List<Station> {
     }
   }
 
+  // No depth that gave a good reading is lost.
+  claim if succeeds {
+    not result.is_empty() and every read_sample(row, quantity, _) returned given {
+      given is none or any station in result {
+        cell(row, "station") == station.name
+          and station.profile.of(quantity).readings
+            .any(reading => reading.pressure == given?.pressure)
+      }
+    }
+  }
+
   casts = read_casts(text) catch csv.ParseError(e) {
     fail Invalid { line: e.line, problem: "{e.kind.message()}" }
   }
@@ -92,8 +103,24 @@ spec fn are_from_good_rows(casts: Map<Text, Cast>) -> Bool {
   }
 }
 
+spec fn is_kept(casts: Map<Text, Cast>, name: Text?, quantity: Quantity, sample: Sample?) -> Bool {
+  given = sample else return true
+  station = name else return false
+  cast = casts.get(station) else return false
+  not given.is_flagged and match quantity {
+    :temperature => cast.temperatures.has(given)
+    :salinity => cast.salinities.has(given)
+  }
+}
+
+spec fn has_every_sample(casts: Map<Text, Cast>) -> Bool {
+  every read_sample(row, quantity, _) returned sample {
+    is_kept(casts, cell(row, "station"), quantity, sample)
+  }
+}
+
 fn read_casts(text: Str) -> Map<Text, Cast> {
-  claim if succeeds { are_from_good_rows(result) }
+  claim if succeeds { are_from_good_rows(result) and has_every_sample(result) }
 
   var row = csv.named_reader(text, ','), casts = Map<Text, Cast>()
   row.rename_columns(name => name.trim().lower_ascii())
@@ -101,18 +128,29 @@ fn read_casts(text: Str) -> Map<Text, Cast> {
 
   while row.next() {
     invariant are_from_good_rows(casts)
+    invariant has_every_sample(casts)
 
     if row.row.all(cell => cell.is_blank()) { continue }  // Spreadsheets leave such rows.
     name = cell(row, "station") else fail invalid(row, "the station has no name")
     fix = read_fix(row)
+    spec earlier = casts
     edit cast = casts.get_or_insert(name, Cast { fix })
     if cast.fix != fix {
       fail invalid(row, "station {name} has another time or position on an earlier line")
     }
 
     pressure = read_pressure(row, fix.latitude) else continue
-    if read_sample(row, :temperature, pressure) is some(sample) { cast.temperatures.push(sample) }
-    if read_sample(row, :salinity, pressure) is some(sample) { cast.salinities.push(sample) }
+    temperature = read_sample(row, :temperature, pressure)
+    salinity = read_sample(row, :salinity, pressure)
+    if temperature is some(sample) { cast.temperatures.push(sample) }
+    if salinity is some(sample) { cast.salinities.push(sample) }
+    prove is_kept(casts, cell(row, "station"), :temperature, temperature)
+    prove is_kept(casts, cell(row, "station"), :salinity, salinity)
+    prove every other, was in earlier {
+      casts.get(other) is some(now)
+        and (every kept in was.temperatures { now.temperatures.has(kept) })
+        and every kept in was.salinities { now.salinities.has(kept) }
+    }
   }
 
   casts
@@ -176,6 +214,9 @@ fn is_flagged(row: csv.Reader, column: Str) -> Bool {
 // A flagged cell isn't read at all, since it may hold anything.
 fn read_pressure(row: csv.Reader, latitude: F64) -> Pressure? {
   claim if succeeds and result is not none { has_good_pressure(row) }
+  claim if succeeds and result is none and has_good_pressure(row) {
+    read_number(row, "pressure") returns none and read_number(row, "depth") returns none
+  }
 
   if is_flagged(row, "pressure") or is_flagged(row, "depth") { return none }
   decibars =
