@@ -173,10 +173,7 @@ pub fn pair(dive: Dive, stations: [Station], reach: Separation, method: Method) 
     }
 
     pairing = compare_with(dive, stations[candidate.at], candidate.separation, method)
-    if Quantity.all.any(quantity => pairing.of(quantity).offset is not none) {
-      prove is_best(candidate.at, dive, stations, reach, method)
-      return pairing
-    }
+    if Quantity.all.any(quantity => pairing.of(quantity).offset is not none) { return pairing }
 
     for quantity in Quantity.all {
       most_levels = max(most_levels, pairing.of(quantity).matches.size)

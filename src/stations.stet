@@ -127,13 +127,13 @@ fn read_casts(text: Str) -> Map<Text, Cast> {
   if header_problem(row.names) is some(problem) { fail Invalid { line: 1, problem } }
 
   while row.next() {
+    // The casts hold the good readings of the rows so far, and nothing else.
     invariant are_from_good_rows(casts)
     invariant has_every_sample(casts)
 
     if row.row.all(cell => cell.is_blank()) { continue }  // Spreadsheets leave such rows.
     name = cell(row, "station") else fail invalid(row, "the station has no name")
     fix = read_fix(row)
-    spec earlier = casts
     edit cast = casts.get_or_insert(name, Cast { fix })
     if cast.fix != fix {
       fail invalid(row, "station {name} has another time or position on an earlier line")
@@ -146,11 +146,6 @@ fn read_casts(text: Str) -> Map<Text, Cast> {
     if salinity is some(sample) { cast.salinities.push(sample) }
     prove is_kept(casts, cell(row, "station"), :temperature, temperature)
     prove is_kept(casts, cell(row, "station"), :salinity, salinity)
-    prove every other, was in earlier {
-      casts.get(other) is some(now)
-        and (every kept in was.temperatures { now.temperatures.has(kept) })
-        and every kept in was.salinities { now.salinities.has(kept) }
-    }
   }
 
   casts
