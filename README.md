@@ -49,17 +49,23 @@ It exits with 0 if the report is complete, even if it found nothing. It exits wi
 - Any other column is refused, so that a misspelled flag column isn't ignored.
 
 ## What's proved, and what's tested
-Proved, for every input:
-- **Editions.** The search never chooses a preliminary edition if it was given the reviewed one, in any order, near or far. A download gives the preliminary edition only if asking for the reviewed one found it missing.
-- **Once each.** Every profile that's judged to be near gets exactly one chosen file, unless its review moved it away, and each chosen profile gets exactly one outcome.
+Proved, for every input, each with the place where its proof stops:
+- **Near.** A profile is found exactly if the index puts it within reach of some station, in both distance and time, unless that's a preliminary edition whose review is elsewhere or on a damaged line. This starts from the index's lines as they were parsed, and takes the great-circle formula as given.
+- **The date line.** A longitude such as 190 gives the same place as -170, if it has at most nine decimal places. Turning the globe changes no distance, so the date line is like any other meridian. This starts from the number, and not its text.
+- **Editions.** A preliminary edition never gets an outcome if any line of the index names its review, near or far, whole or damaged. Otherwise it's used only if asking for the review gave a 404. Telling which file and edition a line names is only tested.
+- **Once each.** Every profile that's found gets exactly one outcome, which is the verdict on the download for that profile. A probe's offset is a median of its own pairings' offsets, and its count is the number of those. No two of them are editions or copies of one profile.
+- **Pairing.** A profile whose file is read is paired exactly if it has a position, and a station in reach shares enough levels with it. That station is the nearest such, then the closest in time, then the first. Otherwise the reason for rejecting it is true.
+- **A probe's flags.** Every reading that's used is flagged 1 or 2 in the file, as is its pressure, in the raw or adjusted variables as the file's mode says. No depth that has such a reading is lost, unless its numbers are impossible. A time or position that's flagged anything but 1, 2 or 5 is never used. This starts from the variables as the NetCDF reader gives them.
+- **The ship's flags.** Every reading that's used comes from a row of its own station, where its flag and its pressure's or depth's are blank, 1 or 2. No depth is lost once a good reading has been read there. That every row and quantity gets read is only tested.
 - **Gaps.** There's a value at a depth exactly if there's a good reading there, or one on each side, no further apart than the limit. It's that reading, or is on the line between its two neighbours.
-- **Flags.** A reading that's marked as flagged is never interpolated from, and no depth that has a good reading is lost.
 - **Offsets.** A pairing's offset is a median of probe minus ship, over exactly the deep levels at which both it and one station have a value.
+- **Incomplete reports.** If a line of the index was damaged, or a profile couldn't be fetched or read, the report says INCOMPLETE, and the exit code isn't 0. Noticing the damage is only tested.
 
 Only tested:
-- Which profiles are near, including across the date line, and which station is the nearest.
-- Reading the ship's file, the index and NetCDF, which includes telling which edition a file is and which readings are flagged.
-- Gathering each probe's pairings, and writing the report.
-- That only a 404 counts as missing, and that a report with something missing says so and exits with 1, under simulated failures of the network.
+- The great-circle formula, against known distances and against the chord through the Earth.
+- Parsing the ship's file, the index and NetCDF, which includes times, rounding, the range of possible numbers, and depths in metres. So is that a probe's good position is kept.
+- That the whole index is read or else refused, and that a download asks for the right path.
+- That the latest copy of a file is the one used, and the first of several good readings at one pressure.
+- That the options become the limits, the report's tables, and which exit code is given. A simulation tries the whole command under failures of the network.
 
 test/model.py compares the built program with a plain model on random profiles, and test/transfer.py runs it at full size. **It hasn't been run against the real archive,** since it was written offline. The tests' files are made up, to follow Argo's format.
