@@ -50,7 +50,7 @@ It exits with 0 if the report is complete, even if it found nothing. It exits wi
 
 ## What's proved, and what's tested
 Proved, for every input, each with the place where its proof stops:
-- **Near.** A profile is found exactly if the index puts it within reach of some station, in both distance and time, unless that's a preliminary edition whose review is elsewhere or on a damaged line. This starts from the index's lines as they were parsed, and takes the great-circle formula as given.
+- **Near.** A profile is found exactly if the index puts one of its files within reach of some station, in both distance and time, not counting a preliminary edition whose review the index names. This starts from the index's lines as they were parsed, and takes the great-circle formula as given.
 - **The date line.** A longitude such as 190 gives the same place as -170, if it has at most nine decimal places. Turning the globe changes no distance, so the date line is like any other meridian. This starts from the number, and not its text.
 - **Editions.** A preliminary edition never gets an outcome if any line of the index names its review, near or far, whole or damaged. Otherwise it's used only if asking for the review gave a 404. Telling which file and edition a line names is only tested.
 - **Once each.** Every profile that's found gets exactly one outcome, which is the verdict on the download for that profile. A probe's offset is a median of its own pairings' offsets, and its count is the number of those. No two of them are editions or copies of one profile.
@@ -66,6 +66,6 @@ Only tested:
 - Parsing the ship's file, the index and NetCDF, which includes times, rounding, the range of possible numbers, and depths in metres. So is that a probe's good position is kept.
 - That the whole index is read or else refused, and that a download asks for the right path.
 - That the latest copy of a file is the one used, and the first of several good readings at one pressure.
-- That the options become the limits, the report's tables, and which exit code is given. A simulation tries the whole command under failures of the network.
+- That the options and the ship's stations are passed on as they were read, the report's tables, and which exit code is given. A simulation tries the whole command under failures of the network.
 
 test/model.py compares the built program with a plain model on random profiles, and test/transfer.py runs it at full size. **It hasn't been run against the real archive,** since it was written offline. The tests' files are made up, to follow Argo's format.
