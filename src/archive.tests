@@ -125,3 +125,10 @@ test "a damaged line replaces nothing but the preliminary edition of a review th
     expect found.damaged_lines == [3]
   }
 }
+
+test "an index that was stored cut short in a line's last field isn't taken for whole" {
+  body = index_of([line("R7_001.nc", "0")]).trim_suffix("000000\n")
+  with Http = web.FakeHttp { replies: [web.reply(200, body)] } {
+    expect archive().search(date_line()).damaged_lines == [3]
+  }
+}

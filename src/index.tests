@@ -48,3 +48,8 @@ test "whatever happens after its path, a line names its file" (changes: List<(u8
 test "a line whose path is damaged names no file" {
   expect read_line("{file[..file.size - 4]},19970729200300,0.267,-16.032,{rest}") == :damaged([])
 }
+
+test "a line whose date_update can't be read is damaged" {
+  updated = each("x", "2018", "20181311180520")
+  expect parse_line("{file},19970729200300,0.267,-16.032,A,845,AO,{updated}") is none
+}
