@@ -132,3 +132,18 @@ test "an index that was stored cut short in a line's last field isn't taken for 
     expect archive().search(date_line()).damaged_lines == [3]
   }
 }
+
+test "wherever an index is cut inside a line, it's refused or the line is noted" {
+  whole = index_of([line("R7_001.nc", "180"), line("D7_002.nc", "-179.5")])
+  cut = each(0..whole.size)
+  body = whole[..cut]
+  is_between_lines = body.ends_with("\n") or whole[cut] is '\r' | '\n'
+  with Http = web.FakeHttp { replies: [web.reply(200, body)] } {
+    found = archive().search(date_line()) catch Unavailable(_) {
+      expect not body.ends_with(index.header) and not body.contains("{index.header}\r\n")
+      return
+    }
+
+    expect found.damaged_lines == if is_between_lines { [] } else { [body.lines().size] }
+  }
+}
