@@ -69,14 +69,14 @@ fn search_index(region: Region, source: fn() -> List<u8>? fails web.SendResult) 
 
   // The choice is made from all the lines that were read, and no others.
   claim if succeeds {
-    every index.read_line(_) returned line {
+    every index.read_line(_, _) returned line {
       any kept in result.choice.lines { identical(kept, line) }
     }
   }
 
   claim if succeeds {
     every kept in result.choice.lines {
-      any index.read_line(_) returned line { identical(kept, line) }
+      any index.read_line(_, _) returned line { identical(kept, line) }
     }
   }
 
@@ -87,7 +87,7 @@ fn search_index(region: Region, source: fn() -> List<u8>? fails web.SendResult) 
   var progress = Search(region), damaged_lines = List<Size>()
   while lines.next(source) {
     if lines.line().is_empty() { continue }
-    line = index.read_line(lines.line())
+    line = index.read_line(lines.line(), has_ending: lines.line_with_ending().ends_with("\n"))
     if line is :damaged(_) { damaged_lines.push(lines.number) }
     progress.add(line)
   }

@@ -147,3 +147,11 @@ test "wherever an index is cut inside a line, it's refused or the line is noted"
     expect found.damaged_lines == if is_between_lines { [] } else { [body.lines().size] }
   }
 }
+
+test "a blank date_update isn't damage, if its line is ended" {
+  body = index_of([line("R7_001.nc", "180").trim_suffix("20240306000000")])
+  with Http = web.FakeHttp { replies: [web.reply(200, body)] } {
+    found = archive().search(date_line())
+    expect found.damaged_lines.is_empty() and found.choice.chosen.size == 1
+  }
+}

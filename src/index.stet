@@ -17,7 +17,7 @@ pub data ProfileId { probe: u32, cycle: u32, is_descending: Bool = false }
 ProfileId is Ordered
 
 // One file in the archive. `ending` is the rest of its name, after the edition's letter, and
-// `updated` is a time as YYYYMMDDhhmmss, which sorts as text.
+// `updated` is a time as YYYYMMDDhhmmss, which sorts as text, or is blank.
 pub data Entry { id: ProfileId, edition: Edition, folder: Text, ending: Text, updated: Text }
 
 pub fn Entry.path(self) -> Text { "{@folder}/{@edition.letter}{@ending}" }
@@ -28,8 +28,13 @@ pub data Listing { entry: Entry, fix: Fix? }
 // `named` has the files whose paths can still be read.
 pub type Line = whole(Listing) | damaged(named: List<Entry>)
 
-pub fn read_line(line: [u8]) -> Line {
-  if line.utf8() is some(text) and parse_line(text) is some(listing) { return :whole(listing) }
+// `has_ending` is false if the index stops without a line break after this line.
+pub fn read_line(line: [u8], has_ending: Bool = true) -> Line {
+  // A line that's cut off after its last comma would pass for one whose date_update is blank.
+  is_cut_off = not has_ending and line.ends_with(",")
+  if not is_cut_off and line.utf8() is some(text) and parse_line(text) is some(listing) {
+    return :whole(listing)
+  }
 
   // Two lines may have run together, so every field is tried.
   :damaged(line.utf8_lossy().split(',').filter_map(field => parse_path(field, updated: "")))
@@ -38,6 +43,7 @@ pub fn read_line(line: [u8]) -> Line {
 // Returns none if the line is damaged.
 pub fn parse_line(line: Str) -> Listing? {
   [path, date, north, east, _, _, _, updated] = line.split(',').list() else return none
+  if not updated.is_empty() and parse_time(updated) is none { return none }
   entry = try parse_path(path, updated)
   if date.is_empty() or north.is_empty() or east.is_empty() { return Listing { entry, fix: none } }
   Listing { entry, fix: place.fix(try parse_time(date), try north.to_float(), try east.to_float()) }
