@@ -155,3 +155,10 @@ test "a blank date_update isn't damage, if its line is ended" {
     expect found.damaged_lines.is_empty() and found.choice.chosen.size == 1
   }
 }
+
+test "a line with a longitude that no place has isn't passed over in silence" {
+  body = index_of([line("R7_001.nc", "1799.00")])
+  with Http = web.FakeHttp { replies: [web.reply(200, body)] } {
+    expect archive().search(date_line()).damaged_lines == [3]
+  }
+}
