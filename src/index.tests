@@ -53,3 +53,22 @@ test "a line whose date_update can't be read is damaged" {
   updated = each("x", "2018", "20181311180520")
   expect parse_line("{file},19970729200300,0.267,-16.032,A,845,AO,{updated}") is none
 }
+
+test "a position that's written out is a place, or a fill value, or else damage" {
+  fills: List<Text> = ["-99.999", "-99", "-999.999", "-999", "99999", "99999.000"]
+  others: List<Text> = [
+    "0", "90", "-90.001", "179.9", "-180.001", "360", "360.001", "-300.00", "1799", "1e9",
+  ]
+  (north, east) = (each(fills + others), each(fills + others))
+  numbers = [north, east].map(text => text.to_float() else panic("that's a number"))
+  listing = parse_line("{file},19970729200300,{north},{east},{rest}")
+
+  // A longitude of -99 is a real one, off Mexico.
+  if fills.has(north) or fills[2..].has(east) {
+    expect listing is some(Listing { fix: none, .. })
+  } else if numbers[0].abs() <= 90 and -180 <= numbers[1] <= 360 {
+    expect listing?.fix?.latitude == numbers[0]
+  } else {
+    expect listing is none
+  }
+}
