@@ -46,7 +46,19 @@ pub fn parse_line(line: Str) -> Listing? {
   if not updated.is_empty() and parse_time(updated) is none { return none }
   entry = try parse_path(path, updated)
   if date.is_empty() or north.is_empty() or east.is_empty() { return Listing { entry, fix: none } }
-  Listing { entry, fix: place.fix(try parse_time(date), try north.to_float(), try east.to_float()) }
+  (moment, latitude, longitude) = (try parse_time(date), try north.to_float(), try east.to_float())
+  if is_fill(latitude, limit: 90) or is_fill(longitude, limit: 360) {
+    return Listing { entry, fix: none }
+  }
+
+  fix = try place.fix(moment, latitude, longitude)
+  Listing { entry, fix }
+}
+
+// For an unknown position, Argo writes nines that no place has, such as -99.999 or 99999.
+fn is_fill(degrees: F64, limit: F64) -> Bool {
+  size = degrees.abs().floor()
+  size > limit and [99.0, 999.0, 9999.0, 99_999.0].has(size)
 }
 
 // Reads a path such as aoml/5904321/profiles/R5904321_012D.nc, whose last D is for descending.
