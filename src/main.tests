@@ -157,3 +157,15 @@ test "bad input is refused" {
     }
   })
 }
+
+test "a preliminary edition isn't called replaced by a review that may not exist" {
+  with_tool(() => {
+    Peers.files["D8_1.nc"] = copy "<h1>No such file</h1>".bytes
+    outcome = floats()
+    expect outcome.exit_code == 1
+    expect not outcome.stdout.contains("aoml/R8_1.nc  replaced")
+    expect outcome.stdout.contains(
+      "aoml/R8_1.nc  set aside, since it may have a review that's unavailable\n"
+    )
+  })
+}
