@@ -58,6 +58,15 @@ pub fn run(source: Archive, found: Found, cruise: Cruise) -> Survey {
     }
   }
 
+  // A file is only called replaced if the index names its review, or the review was read.
+  claim every entry in result.replaced {
+    search.is_superseded(found.choice.lines, entry) or any outcome in result.outcomes {
+      outcome.entry.id == entry.id
+        and outcome.entry.edition == :reviewed
+        and outcome.verdict is :paired(_) | :rejected(_)
+    }
+  }
+
   chosen = found.choice.chosen.values()
   outcomes = tasks.map(chosen, max_tasks: downloads_at_once, listed => {
     download = source.download(listed)
