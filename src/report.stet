@@ -102,6 +102,10 @@ fn rejections_table(results: Survey, cruise: Cruise) -> Text {
   }
 
   for entry in results.replaced { rejected.push((entry, "replaced by its reviewed edition")) }
+  for entry in results.set_aside {
+    rejected.push((entry, "set aside, since it may have a review that's unavailable"))
+  }
+
   for entry in results.copies {
     rejected.push((entry, "a copy of a profile that's filed elsewhere"))
   }

@@ -17,10 +17,12 @@ pub data Cruise { stations: List<Station>, reach: Separation, method: Method }
 pub type Verdict = paired(Pairing) | rejected(Mismatch) | unavailable(problem: Text)
 pub data Outcome { entry: Entry, verdict: Verdict }
 
-// There's one outcome for each profile. Its other files are in `replaced` or `copies`.
+// There's one outcome for each profile. Its other files are in `replaced`, `set_aside` or `copies`.
+// A preliminary file is set aside if asking for an unlisted review gave neither that nor a 404.
 pub data Survey {
   outcomes: List<Outcome>,
   replaced: List<Entry> = [],
+  set_aside: List<Entry> = [],
   copies: List<Entry> = [],
   damaged_lines: List<Size> = [],
 }
@@ -73,12 +75,20 @@ pub fn run(source: Archive, found: Found, cruise: Cruise) -> Survey {
     Outcome { entry: download.entry, verdict: judge(download, cruise) }
   })
 
-  var replaced = found.choice.replaced
+  var replaced = found.choice.replaced, set_aside = List<Entry>()
   for at, listed in chosen {
-    if outcomes[at].entry.edition != listed.edition { replaced.push(listed) }
+    outcome = outcomes[at]
+    if outcome.entry.edition == listed.edition { continue }
+    if outcome.verdict is :unavailable(_) { set_aside.push(listed) } else { replaced.push(listed) }
   }
 
-  Survey { outcomes, replaced, copies: found.choice.copies, damaged_lines: found.damaged_lines }
+  Survey {
+    outcomes,
+    replaced,
+    set_aside,
+    copies: found.choice.copies,
+    damaged_lines: found.damaged_lines,
+  }
 }
 
 spec fn is_verdict_on(dive: Dive, cruise: Cruise, verdict: Verdict) -> Bool {
