@@ -36,7 +36,7 @@ fn survey_of(listed: [Entry], files: [(Str, List<u8>)]) -> Survey {
   for (name, bytes) in files {
     var reply = web.reply(200)
     if edit reply is :response(response) { response.body = bytes }
-    http.by_url["https://argo.example/dac/aoml/{name}.nc"] = reply
+    http.by_url["https://argo.example/dac/{name}.nc"] = reply
   }
 
   found = Found { choice: progress.choose(), damaged_lines: [] }
@@ -46,7 +46,11 @@ fn survey_of(listed: [Entry], files: [(Str, List<u8>)]) -> Survey {
 test "each probe has the offsets of its own pairings" {
   survey = survey_of(
     [entry(:reviewed, 8, 1), entry(:reviewed, 7, 1), entry(:preliminary, 7, 2)],
-    [("D8_1", file(8, 1, "D")), ("D7_1", file(7, 1, "D")), ("R7_2", file(7, 2, "R"))],
+    [
+      ("aoml/D8_1", file(8, 1, "D")),
+      ("aoml/D7_1", file(7, 1, "D")),
+      ("aoml/R7_2", file(7, 2, "R")),
+    ],
   )
   expect survey.is_complete() and survey.replaced.is_empty()
   expect survey.probes() == [7, 8]
@@ -58,7 +62,7 @@ test "each probe has the offsets of its own pairings" {
 
 test "a review that the index doesn't list replaces the preliminary edition" {
   listed = entry(:preliminary, 7, 1)
-  survey = survey_of([listed], [("D7_1", file(7, 1, "D")), ("R7_1", file(7, 1, "R"))])
+  survey = survey_of([listed], [("aoml/D7_1", file(7, 1, "D")), ("aoml/R7_1", file(7, 1, "R"))])
   expect survey.offsets(7, :salinity) == [0.01]
   expect survey.replaced == [listed]
 }
@@ -68,15 +72,25 @@ test "a profile counts once, however many editions and copies of it are listed" 
   older_copy = Entry { ..each(preliminary, review), folder: "bodc" }
   latest = Entry { ..review, updated: "2025" }
   listed: List<Entry> = [preliminary, older_copy, latest, preliminary, review]
-  files = [("D7_1", file(7, 1, "D")), ("R7_1", file(7, 1, "R"))]
+  files = [("aoml/D7_1", file(7, 1, "D")), ("aoml/R7_1", file(7, 1, "R"))]
   survey = survey_of(each(listed, listed.reversed()), files)
   expect survey.typical(7, :salinity) == Typical { offset: 0.01, profiles: 1 }
+}
+
+test "a review that's beside an older copy replaces the preliminary edition" {
+  older = entry(:preliminary, 7, 1)
+  latest = Entry { ..older, folder: "bodc", updated: "2025" }
+  files = [("aoml/D7_1", file(7, 1, "D")), ("bodc/R7_1", file(7, 1, "R"))]
+  survey = survey_of([older, latest], files)
+  expect survey.outcomes.map(outcome => outcome.entry.path()) == ["aoml/D7_1.nc"]
+  expect survey.offsets(7, :salinity) == [0.01]
+  expect survey.replaced == [latest]
 }
 
 test "a missing or damaged file makes the survey incomplete, and the rest still count" {
   survey = survey_of(
     [entry(:reviewed, 7, 1), entry(:reviewed, 7, 2), entry(:reviewed, 8, 1)],
-    [("D7_2", copy file(7, 2, "D")[..99]), ("D8_1", file(8, 1, "D"))],
+    [("aoml/D7_2", copy file(7, 2, "D")[..99]), ("aoml/D8_1", file(8, 1, "D"))],
   )
   expect survey.unavailable_count() == 2 and not survey.is_complete()
   expect survey.probes() == [8]
