@@ -29,7 +29,7 @@ fn file(probe: u32, cycle: u32, mode: Str) -> List<u8> {
   netcdf_writer.encode(argo_samples.dive(probe, cycle, mode))
 }
 
-fn survey_of(listed: [Entry], files: [(Str, List<u8>)]) -> Survey {
+fn survey_of(listed: [Entry], files: [(Text, List<u8>)]) -> Survey {
   fix = cruise().stations[0].fix
   var progress = Search(Region([fix], cruise().reach)), http = web.FakeHttp {}
   for near in listed { progress.add(:whole(Listing { entry: near, fix })) }
@@ -72,7 +72,7 @@ test "a profile counts once, however many editions and copies of it are listed" 
   older_copy = Entry { ..each(preliminary, review), folder: "bodc" }
   latest = Entry { ..review, updated: "2025" }
   listed: List<Entry> = [preliminary, older_copy, latest, preliminary, review]
-  files = [("aoml/D7_1", file(7, 1, "D")), ("aoml/R7_1", file(7, 1, "R"))]
+  files: List<(Text, List<u8>)> = [("aoml/D7_1", file(7, 1, "D")), ("aoml/R7_1", file(7, 1, "R"))]
   survey = survey_of(each(listed, listed.reversed()), files)
   expect survey.typical(7, :salinity) == Typical { offset: 0.01, profiles: 1 }
 }
@@ -80,11 +80,29 @@ test "a profile counts once, however many editions and copies of it are listed" 
 test "a review that's beside an older copy replaces the preliminary edition" {
   older = entry(:preliminary, 7, 1)
   latest = Entry { ..older, folder: "bodc", updated: "2025" }
-  files = [("aoml/D7_1", file(7, 1, "D")), ("bodc/R7_1", file(7, 1, "R"))]
+  files: List<(Text, List<u8>)> = [("aoml/D7_1", file(7, 1, "D")), ("bodc/R7_1", file(7, 1, "R"))]
   survey = survey_of([older, latest], files)
   expect survey.outcomes.map(outcome => outcome.entry.path()) == ["aoml/D7_1.nc"]
   expect survey.offsets(7, :salinity) == [0.01]
   expect survey.replaced == [latest]
+}
+
+test "a preliminary edition counts only if no folder that lists it has a review" {
+  var listed: List<Entry> = [entry(:preliminary, 8, 1)], has_review = false
+  var files: List<(Text, List<u8>)> = [("aoml/R8_1", file(8, 1, "R"))]
+  for folder in ["aoml", "bodc", "csio"] {
+    listed.push(Entry { ..entry(:preliminary, 7, 1), folder, updated: each("2024", "2025") })
+    files.push(("{folder}/R7_1", file(7, 1, "R")))
+    if each(false, true) {
+      files.push(("{folder}/D7_1", file(7, 1, "D")))
+      has_review = true
+    }
+  }
+
+  survey = survey_of(listed, files)
+  expect survey.is_complete()
+  expect survey.offsets(7, :salinity) == if has_review { [0.01] } else { [0.059] }
+  expect survey.offsets(8, :salinity) == [0.059]
 }
 
 test "a missing or damaged file makes the survey incomplete, and the rest still count" {
