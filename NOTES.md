@@ -20,7 +20,7 @@ SPEC.md is a brief, so these were decided here. The owner may want other answers
 
 ## Other rules
 - A profile is one probe's cycle in one direction, so a descending profile counts apart from the ascending one.
-- The reviewed edition is asked for even if the index lists only the preliminary one. If the review is unusable, can't be fetched or has moved out of reach, the preliminary edition still doesn't count.
+- The reviewed edition is asked for even if the index lists only the preliminary one, beside each of its nearby copies. If the review is unusable, can't be fetched or has moved out of reach, the preliminary edition still doesn't count.
 - A line of the index that can't be read finds no profile. But if a reviewed file's path can still be read in it, that replaces the preliminary edition.
 - If the index lists nearby copies of one edition under several paths, the one that was updated last is used. A blank date_update counts as the oldest, and any other that isn't a time makes its line unreadable.
 - Only a file's first profile is read, which is Argo's primary sampling.

@@ -100,22 +100,39 @@ pub data Download { entry: Entry, body: Body }
 pub type Body = bytes(List<u8>) | missing | failed(problem: Text)
 
 // The index lags behind the files, so this asks for the reviewed edition even if only the
-// preliminary one is listed.
-pub fn Archive.download(self, listed: Entry) -> Download {
+// preliminary one is listed. It may be beside any of `copies` that's of the same profile.
+pub fn Archive.download(self, listed: Entry, copies: [Entry]) -> Download {
   claim result.entry.id == listed.id
   claim if listed.edition == :reviewed { result.entry.edition == :reviewed }
 
   // Only a 404 shows that there's no review. A failure to fetch one doesn't.
-  claim if result.entry.edition == :preliminary { Archive.fetch(_, _, :reviewed) returned :missing }
-
-  claim Archive.fetch(_, listed, result.entry.edition) returned result.body
-
-  review = @fetch(listed, :reviewed)
-  if listed.edition == :preliminary and review is :missing {
-    return Download { entry: listed, body: @fetch(listed, :preliminary) }
+  claim if result.entry.edition == :preliminary {
+    Archive.fetch(_, listed, :reviewed) returned :missing and every other in copies {
+      other.id != listed.id or Archive.fetch(_, other, :reviewed) returned :missing
+    }
   }
 
-  Download { entry: Entry { ..listed, edition: :reviewed }, body: review }
+  claim any Archive.fetch(_, asked, edition) returned body {
+    (asked == listed or copies.has(asked))
+      and result.entry == Entry { ..asked, edition }
+      and result.body == body
+  }
+
+  if listed.edition == :reviewed {
+    return Download { entry: listed, body: @fetch(listed, :reviewed) }
+  }
+
+  files = [listed] + copies.filter(other => other.id == listed.id)
+  for at, known in files {
+    invariant every asked in files[..at] { Archive.fetch(_, asked, :reviewed) returned :missing }
+
+    body = @fetch(known, :reviewed)
+    if body is not :missing {
+      return Download { entry: Entry { ..known, edition: :reviewed }, body }
+    }
+  }
+
+  Download { entry: listed, body: @fetch(listed, :preliminary) }
 }
 
 fn Archive.fetch(self, listed: Entry, edition: Edition) -> Body {

@@ -67,7 +67,7 @@ fn download_from(name: Str, answers: [(Str, web.SendResult)]) -> (Text, Body) {
   }
 
   with Http = edit http {
-    download = archive().download(listing.entry)
+    download = archive().download(listing.entry, [])
     (download.entry.path().trim_prefix("aoml/7/profiles/"), download.body)
   }
 }

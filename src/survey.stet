@@ -55,10 +55,13 @@ pub fn run(source: Archive, found: Found, cruise: Cruise) -> Survey {
 
   // Each outcome is the verdict on the file that it names.
   claim every outcome in result.outcomes {
-    any Archive.download(_, _) returned download {
+    any Archive.download(_, _, _) returned download {
       outcome.entry == download.entry and identical(outcome.verdict, judge(download, cruise))
     }
   }
+
+  // A review is looked for beside every copy.
+  claim before Archive.download(_, _, copies) { copies == found.choice.copies }
 
   // A file is only called replaced if the index names its review, or the review was read.
   claim every entry in result.replaced {
@@ -71,7 +74,7 @@ pub fn run(source: Archive, found: Found, cruise: Cruise) -> Survey {
 
   chosen = found.choice.chosen.values()
   outcomes = tasks.map(chosen, max_tasks: downloads_at_once, listed => {
-    download = source.download(listed)
+    download = source.download(listed, found.choice.copies)
     Outcome { entry: download.entry, verdict: judge(download, cruise) }
   })
 
