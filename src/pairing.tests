@@ -52,6 +52,16 @@ test "casts that are equally far to the east and the west tie" {
   expect chosen_of_two(180 - degrees, degrees - 180, probe: 180) == "soon"
 }
 
+test "casts that are equally far to the north and the south tie" {
+  (soon, late) = each((-30.5, -29.5), (-29.5, -30.5))
+  stations = [
+    station("late", Fix { ..at(180, 9h), latitude: late }),
+    station("soon", Fix { ..at(180, 2h), latitude: soon }),
+  ]
+  between = Dive { ..dive(), fix: Fix { ..at(180), latitude: -30 } }
+  expect pair(between, stations, reach, method).station == "soon"
+}
+
 test "a nearer station is passed over if it's too shallow, or too far off in time" {
   stations = [
     station("shallow", at(179.9), [950, 1050]),
