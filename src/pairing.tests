@@ -62,6 +62,26 @@ test "casts that are equally far to the north and the south tie" {
   expect pair(between, stations, reach, method).station == "soon"
 }
 
+test "any two casts that are equally far tie, and one that's ten metres nearer wins" {
+  (north, away) = (F64(each(-10..=10)) * 8.9, F64(1 + 6 * each(0..14)) / 100)
+
+  // The probe, and two places that are equally far from it. Moving the second north takes it
+  // further away.
+  (probe, a, b) = each(
+    ((north, 180.0), (north - away, 180.0), (north + away, 180.0)),  // along a meridian
+    ((0.0, 180.0), (0.0, 180 + away), (away, 180.0)),                // on the equator
+    ((-90.0, 0.0), (away - 90, north), (away - 90, 180.0)),          // around a pole
+  )
+  further = (b.0 + 0.0001, b.1)
+  (soon, late, expected) = each((a, b, "soon"), (b, a, "soon"), (further, a, "late"))
+  stations = [
+    station("late", Fix { ..at(late.1, 9h), latitude: late.0 }),
+    station("soon", Fix { ..at(soon.1, 2h), latitude: soon.0 }),
+  ]
+  between = Dive { ..dive(), fix: Fix { ..at(probe.1), latitude: probe.0 } }
+  expect pair(between, stations, reach, method).station == expected
+}
+
 test "a nearer station is passed over if it's too shallow, or too far off in time" {
   stations = [
     station("shallow", at(179.9), [950, 1050]),
