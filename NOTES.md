@@ -32,6 +32,6 @@ SPEC.md is a brief, so these were decided here. The owner may want other answers
 - A longitude is rounded to nine decimal places, and 190 is the same as -170, even between two rows of one station.
 - The search goes by the index's time and position, and passes over a profile that has none. Pairing goes by those in the profile's file.
 - A position in the index is unknown if it's blank, or is nines that no place has, such as -99.999 or 99999. Any other impossible one makes its line unreadable.
-- A profile is paired with the nearest station in reach that gives an offset for either quantity. Ties go to the closest in time, and then to the first in the ship's file. A station may have many profiles.
+- A profile is paired with the nearest station in reach that gives an offset for either quantity. Distances are compared in whole metres, and ties go to the closest in time, and then to the first in the ship's file. A station may have many profiles.
 - A call is tried up to four times, and four profiles are fetched at once. Redirects are followed only inside the archive's URL.
 - An index that's sent with neither a length nor chunks is refused, since it could be cut short unnoticed. So is one with a line of over a megabyte.

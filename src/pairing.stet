@@ -40,9 +40,11 @@ fn compare_with(dive: Dive, station: Station, separation: Separation, method: Me
 // A station, by its position in the ship's file, and how far it is from a dive.
 data Candidate { at: Size, separation: Separation }
 
-// The nearest goes first. Ties go to the closest in time, and then to the first in the file.
+// The nearest goes first, in whole metres, since equal distances can differ in a float's last bits.
+// Ties go to the closest in time, and then to the first in the file.
 spec fn goes_before(a: Separation, a_at: Int, b: Separation, b_at: Int) -> Bool {
-  a.km < b.km or (a.km == b.km and (a.time < b.time or (a.time == b.time and a_at <= b_at)))
+  a.metres() < b.metres()
+    or (a.metres() == b.metres() and (a.time < b.time or (a.time == b.time and a_at <= b_at)))
 }
 
 fn nearest_first(stations: [Station], fix: Fix, reach: Separation) -> List<Candidate> {
@@ -68,12 +70,7 @@ fn nearest_first(stations: [Station], fix: Fix, reach: Separation) -> List<Candi
     if separation.is_within(reach) { nearby.push(Candidate { at, separation }) }
   }
 
-  // No distance is NaN, which would have no place in the order.
-  prove every found in nearby { found.separation.km <= reach.km }
-  sorted = nearby.sorted_by(found => (found.separation.km, found.separation.time, found.at))
-  prove every found in sorted { not found.separation.km.is_nan() }
-
-  sorted
+  nearby.sorted_by(found => (found.separation.metres(), found.separation.time, found.at))
 }
 
 // The most common levels that either quantity has.

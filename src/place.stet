@@ -67,6 +67,12 @@ fn turn_between(a: Longitude, b: Longitude) -> Degrees {
 
 pub data Separation { km: F64, time: Duration }
 
+pub fn Separation.metres(self) -> Int {
+  claim if 0 <= @km <= 20_100 { (F64(result) - @km * 1000).abs() < 0.501 }
+
+  (@km * 1000).round().to_int() else panic("no two places on Earth are that far apart")
+}
+
 // The distance is along a great circle. There's no box of longitudes to split, so the date line and
 // the poles are like anywhere else.
 pub fn separation(a: Fix, b: Fix) -> Separation {
