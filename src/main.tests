@@ -169,3 +169,10 @@ test "a preliminary edition isn't called replaced by a review that may not exist
     )
   })
 }
+
+test "a file that the index lists twice is rejected once" {
+  with_tool(() => {
+    Peers.lines.push("aoml/R7_1.nc,20240305120000,-30,179.8,P,846,AO,20240307000000")
+    expect floats() == CommandResult { stdout: whole_report }
+  })
+}
