@@ -4,6 +4,7 @@ import ./compare
 import ./index { Edition, Listing, ProfileId }
 import ./netcdf_writer
 import ./place { Region }
+import ./report
 import ./search { Search }
 
 fn cruise() -> Cruise {
@@ -103,6 +104,26 @@ test "a preliminary edition counts only if no folder that lists it has a review"
   expect survey.is_complete()
   expect survey.offsets(7, :salinity) == if has_review { [0.01] } else { [0.059] }
   expect survey.offsets(8, :salinity) == [0.059]
+}
+
+data IndexLine { edition: Edition, is_elsewhere: Bool, is_later: Bool }
+
+test "the report has one row for each nearby file, however it's listed" (
+  lines: List<IndexLine>,
+  has_review: Bool,
+) {
+  listed = lines.map(line => Entry {
+    ..entry(line.edition, 7, 1),
+    folder: if line.is_elsewhere { "bodc" } else { "aoml" },
+    updated: if line.is_later { "2025" } else { "2024" },
+  })
+
+  var files: List<(Text, List<u8>)> = [("aoml/R7_1", file(7, 1, "R"))]
+  if has_review { files.push(("aoml/D7_1", file(7, 1, "D"))) }
+  text = report.write(survey_of(listed, files), cruise())
+  for near in listed {
+    expect text.lines().count(row => row.starts_with(near.path())) == 1
+  }
 }
 
 test "a missing or damaged file makes the survey incomplete, and the rest still count" {
