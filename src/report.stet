@@ -112,7 +112,9 @@ fn rejections_table(results: Survey, cruise: Cruise) -> Text {
 
   rejected.sort_by(((entry, _)) => entry.id)
   rows: List<List<Text>> = rejected.map(((entry, reason)) => [entry.path(), reason])
-  section("Rejected", ["file", "reason"], 2, rows)
+
+  // The index may list a file more than once.
+  section("Rejected", ["file", "reason"], 2, Set.of(rows).keys())
 }
 
 fn explain(mismatch: Mismatch, cruise: Cruise) -> Text {
