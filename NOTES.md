@@ -8,6 +8,10 @@ SPEC.md is a brief, so these were decided here. The owner may want other answers
 - **Is depth in metres?** Probes measure pressure, so profiles are compared at matching pressures, in decibars. A decibar is about a metre.
 - **What is typical?** The median, of probe minus ship: first over a pairing's levels, and then over a probe's pairings.
 - **Should unreviewed profiles count toward a probe's offset?** They do, if they have no reviewed edition yet, so one median can mix raw and adjusted profiles. Each pairing says which it is.
+- **Should preliminary profiles count when the index is damaged?** They do, in a report marked INCOMPLETE. So if a review is in another folder, and its path in the index can't be read, its preliminary edition counts. The alternative is that one unreadable path rejects every preliminary profile.
+- **Should a later copy that's far away cancel a nearby one?** It doesn't, so a copy whose position was since corrected in another folder still counts, with no warning. The alternative is to remember when every profile in the index was updated, which takes more memory.
+- **Is a D file reviewed if its own mode says R or A?** It's taken as reviewed, by its name. So a mirror that answers for a missing D file with the R file gets preliminary numbers counted as "reviewed". The alternative is to call such a file unavailable.
+- **Should damage far from the cruise make a report INCOMPLETE?** Any unreadable line of the index does, so one bad line in the real archive would mark every report. The alternative is to excuse a line whose time can be read, and is far from every station's.
 
 ## Rules that must always hold
 1. A reviewed profile always replaces its preliminary edition, and the two never both count.

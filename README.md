@@ -30,7 +30,7 @@ Then `out/floats ship.csv` prints a report like this one, which is from a made-u
     aoml/5900001/profiles/R5900001_041.nc  replaced by its reviewed edition
     aoml/5900003/profiles/R5900003_112.nc  all of its readings are flagged or missing
 
-Each run reads the archive's whole index, which is about 300 MB, and saves nothing. With a local archive of that size, a cruise of 150 stations takes about 4 seconds and 110 MB of memory.
+Each run reads the archive's whole index, which is about 300 MB, and saves nothing. With a local archive of that size, a cruise of 150 stations takes about 4 seconds and 110 MB of memory. A window of years is slower, and `--days 3650` takes about 30 seconds.
 
 | Option | Default | Meaning |
 |-|-|-|
@@ -42,6 +42,8 @@ Each run reads the archive's whole index, which is about 300 MB, and saves nothi
 
 It exits with 0 if the report is complete, even if it found nothing. It exits with 1 if the report is marked INCOMPLETE, because a profile or a line of the index couldn't be fetched or read, with 2 for bad options or stations, and with 3 if it couldn't get the index or write the report.
 
+Damage that leaves a file well formed isn't noticed, since there's no checksum. Examples are a mirror's index that lacks its last lines, a line that broke off in its path and ran into the next, and a ship's file that's cut off in its last number.
+
 ### The ship's file
 - `station`, `time`, `latitude` and `longitude` are required, and have to be the same on all of a station's rows, so give each cast its own name. A time is ISO 8601, and is UTC unless it has an offset. Longitudes run east, from -180 to 360.
 - Give either `pressure` in dbar or `depth` in metres, and one or both of `temperature` (in situ, °C, ITS-90) and `salinity` (practical). A missing number is blank, NaN or -999.
@@ -52,9 +54,9 @@ It exits with 0 if the report is complete, even if it found nothing. It exits wi
 Proved, for every input, each with the place where its proof stops:
 - **Near.** A profile is found exactly if the index puts one of its files within reach of some station, in both distance and time, not counting a preliminary edition whose review the index names. This starts from the index's lines as they were parsed, and takes the great-circle formula as given.
 - **The date line.** A longitude such as 190 gives the same place as -170, if it has at most nine decimal places. Turning the globe changes no distance, so the date line is like any other meridian. This starts from the number, and not its text.
-- **Editions.** A preliminary edition never gets an outcome if any line of the index names its review, near or far, whole or damaged. Otherwise it's used only if asking for the review gave a 404. Telling which file and edition a line names is only tested.
+- **Editions.** A preliminary edition never gets an outcome if any line of the index names its review, near or far, whole or damaged. Otherwise it's used only if asking for the review gave a 404, beside it and each of its copies. It's only called replaced if its review is in the index or was read. An edition is known by its file's name. Reading that name from a line, and finding the copies, are only tested.
 - **Once each.** Every profile that's found gets exactly one outcome, which is the verdict on the download for that profile. A probe's offset is a median of its own pairings' offsets, and its count is the number of those. No two of them are editions or copies of one profile.
-- **Pairing.** A profile whose file is read is paired exactly if it has a position, and a station in reach shares enough levels with it. That station is the nearest such, then the closest in time, then the first. Otherwise the reason for rejecting it is true.
+- **Pairing.** A profile whose file is read is paired exactly if it has a position, and a station in reach shares enough levels with it. That station is the nearest such, to the metre, then the closest in time, then the first. Otherwise the reason for rejecting it is true.
 - **A probe's flags.** Every reading that's used is flagged 1 or 2 in the file, as is its pressure, in the raw or adjusted variables as the file's mode says. No depth that has such a reading is lost, unless its numbers are impossible. A time or position that's flagged anything but 1, 2 or 5 is never used. This starts from the variables as the NetCDF reader gives them.
 - **The ship's flags.** Every reading that's used comes from a row of its own station, where its flag and its pressure's or depth's are blank, 1 or 2. No depth is lost once a good reading has been read there. That every row and quantity gets read is only tested.
 - **Gaps.** There's a value at a depth exactly if there's a good reading there, or one on each side, no further apart than the limit. It's that reading, or is on the line between its two neighbours.
@@ -65,7 +67,7 @@ Only tested:
 - The great-circle formula, against known distances and against the chord through the Earth.
 - Parsing the ship's file, the index and NetCDF, which includes times, rounding, the range of possible numbers, and depths in metres. So is that a probe's good position is kept.
 - That the whole index is read or else refused, and that a download asks for the right path.
-- That the latest copy of a file is the one used, and the first of several good readings at one pressure.
+- That the latest nearby copy of a file is the one used, and the first of several good readings at one pressure.
 - That the options and the ship's stations are passed on as they were read, the report's tables, and which exit code is given. A simulation tries the whole command under failures of the network.
 
 test/model.py compares the built program with a plain model on random profiles, and test/transfer.py runs it at full size. **It hasn't been run against the real archive,** since it was written offline. The tests' files are made up, to follow Argo's format.
