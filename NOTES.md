@@ -1,17 +1,7 @@
 # Notes
 
 ## Open questions
-SPEC.md is a brief, so these were decided here. The owner may want other answers.
-
-- **Which archive?** It names none. The program reads an Argo Global Data Assembly Centre, or any mirror of one: the profile index, and a NetCDF file for each profile. Argo's delayed-mode (D) files are the reviewed editions, and its real-time (R) files the preliminary ones.
-- **What is near, deep or oversized?** It gives no numbers. The defaults are 100 km and 10 days, 1,000 dbar and below, and a gap of more than 100 dbar. Each is an option.
-- **Is depth in metres?** Probes measure pressure, so profiles are compared at matching pressures, in decibars. A decibar is about a metre.
-- **What is typical?** The median, of probe minus ship: first over a pairing's levels, and then over a probe's pairings.
-- **Should unreviewed profiles count toward a probe's offset?** They do, if they have no reviewed edition yet, so one median can mix raw and adjusted profiles. Each pairing says which it is.
-- **Should preliminary profiles count when the index is damaged?** They do, in a report marked INCOMPLETE. So if a review is in another folder, and its path in the index can't be read, its preliminary edition counts. The alternative is that one unreadable path rejects every preliminary profile.
-- **Should a later copy that's far away cancel a nearby one?** It doesn't, so a copy whose position was since corrected in another folder still counts, with no warning. The alternative is to remember when every profile in the index was updated, which takes more memory.
 - **Is a D file reviewed if its own mode says R or A?** It's taken as reviewed, by its name. So a mirror that answers for a missing D file with the R file gets preliminary numbers counted as "reviewed". The alternative is to call such a file unavailable.
-- **Should damage far from the cruise make a report INCOMPLETE?** Any unreadable line of the index does, so one bad line in the real archive would mark every report. The alternative is to excuse a line whose time can be read, and is far from every station's.
 
 ## Rules that must always hold
 1. A reviewed profile always replaces its preliminary edition, and the two never both count.
@@ -20,12 +10,26 @@ SPEC.md is a brief, so these were decided here. The owner may want other answers
 4. A flagged reading never affects an offset.
 5. A probe's offset comes only from deep water, at depths where both it and the ship have a value.
 6. Every profile that the search finds is either paired with one station or rejected with a reason.
-7. If something couldn't be fetched or read, the report never passes for complete.
+7. If something couldn't be fetched or read, the report never passes for complete, except as rule 8 allows.
+8. A damaged line of the index leaves the report complete only if its own date puts it outside the search, and the report still tells of it.
 
 ## Other rules
+SPEC.md is a brief. The owner has decided these:
+- The archive is an Argo Global Data Assembly Centre, or any mirror of one: the profile index, and a NetCDF file for each profile. Argo's delayed-mode (D) files are the reviewed editions, and its real-time (R) files the preliminary ones.
+- By default, near is 100 km and 10 days, deep is 1,000 dbar and below, and a gap of more than 100 dbar is oversized. Each is an option.
+- Profiles are compared at matching pressures, in decibars.
+- The typical offset is the median, of probe minus ship: first over a pairing's levels, and then over a probe's pairings.
+- A profile that has no review yet counts, so one median can mix raw and adjusted profiles. Each pairing says which it is.
+- Distances to stations are compared in whole metres.
+- If a review is in another folder, and its path in the index can't be read, its preliminary edition still counts, in an INCOMPLETE report.
+- A later copy that's far away doesn't cancel a nearby one.
+- A damaged line of the index is passed over if it has exactly eight fields and a line break, its path and date can be read, and that date is more than `--days` from every station's time. The report counts such lines apart from those that make it INCOMPLETE.
+
+These were decided here:
 - A profile is one probe's cycle in one direction, so a descending profile counts apart from the ascending one.
 - The reviewed edition is asked for even if the index lists only the preliminary one, beside each of its nearby copies. If the review is unusable, can't be fetched or has moved out of reach, the preliminary edition still doesn't count.
-- A line of the index that can't be read finds no profile. But if a reviewed file's path can still be read in it, that replaces the preliminary edition.
+- A line of the index that can't be read finds no profile. But if a reviewed file's path can still be read in it, that replaces the preliminary edition, even if the line is passed over.
+- A line whose path has bytes that aren't UTF-8 is never passed over, though a review's name in it still replaces the preliminary edition.
 - If the index lists nearby copies of one edition under several paths, the one that was updated last is used. A blank date_update counts as the oldest, and any other that isn't a time makes its line unreadable.
 - Only a file's first profile is read, which is Argo's primary sampling.
 - A profile in mode A or D uses its adjusted numbers and flags, and never falls back on the raw ones.
@@ -36,6 +40,6 @@ SPEC.md is a brief, so these were decided here. The owner may want other answers
 - A longitude is rounded to nine decimal places, and 190 is the same as -170, even between two rows of one station.
 - The search goes by the index's time and position, and passes over a profile that has none. Pairing goes by those in the profile's file.
 - A position in the index is unknown if it's blank, or is nines that no place has, such as -99.999 or 99999. Any other impossible one makes its line unreadable.
-- A profile is paired with the nearest station in reach that gives an offset for either quantity. Distances are compared in whole metres, and ties go to the closest in time, and then to the first in the ship's file. A station may have many profiles.
+- A profile is paired with the nearest station in reach that gives an offset for either quantity. Ties go to the closest in time, and then to the first in the ship's file. A station may have many profiles.
 - A call is tried up to four times, and four profiles are fetched at once. Redirects are followed only inside the archive's URL.
 - An index that's sent with neither a length nor chunks is refused, since it could be cut short unnoticed. So is one with a line of over a megabyte.
