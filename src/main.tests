@@ -6,7 +6,11 @@ import ./argo_samples
 import ./index
 import ./netcdf_writer
 
-shared type FakeArchive { lines: List<Text> = [], files: Map<Text, List<u8>> = Map() }
+shared type FakeArchive {
+  lines: List<Text> = [],
+  files: Map<Text, List<u8>> = Map(),
+  redirects: Map<Text, Text> = Map(),
+}
 
 FakeArchive is Peers {
   fn respond(edit self, request: PeerRequest) -> FakeResponse {
@@ -15,6 +19,10 @@ FakeArchive is Peers {
         body: "# Title\n{index.header}\n{@lines.join("\n")}\n",
       }
       ["GET", "dac", "aoml", name] => {
+        if @redirects.get(name) is some(other) {
+          return FakeResponse { status: 302, headers: [("Location", "/dac/aoml/{other}")] }
+        }
+
         // A preliminary edition is never even fetched once there's a review.
         expect not (name.starts_with("R") and @files.has(name.replace("R", "D")))
         FakeResponse { binary_body: @files.get(name) else return FakeResponse { status: 404 } }
@@ -175,4 +183,95 @@ test "a file that the index lists twice is rejected once" {
     Peers.lines.push("aoml/R7_1.nc,20240305120000,-30,179.8,P,846,AO,20240307000000")
     expect floats() == CommandResult { stdout: whole_report }
   })
+}
+
+const preliminary_name = "R5900001_001.nc"
+const review_name = "D5900001_001.nc"
+
+// A dive across the date line from station A, at the same time, that's saltier by 0.02.
+fn dive_near_a(mode: Str) -> List<u8> {
+  var dive = argo_samples.dive(5_900_001, 1, mode)
+  dive["JULD"] = :doubles([27_088])
+  dive["LONGITUDE"] = :doubles([-179.9])
+  for suffix in ["", "_ADJUSTED"] {
+    dive["PRES{suffix}"] = :floats(List.filled_by(21, at => F64(1000 + 50 * at)))
+    dive["TEMP{suffix}"] = :floats(List.filled(21, 4.0))
+    dive["PSAL{suffix}"] = :floats(List.filled(21, 34.52))
+    for name in ["PRES", "TEMP", "PSAL"] { dive["{name}{suffix}_QC"] = :chars("1".repeat(21)) }
+  }
+
+  netcdf_writer.encode(dive)
+}
+
+fn line_near_a(name: Str) -> Text {
+  "aoml/{name},20240301000000,-30,-179.9,P,846,AO,20240601000000"
+}
+
+// Writes a ship's file of casts at one place, each of which has a name and a day.
+fn write_casts(casts: [(Str, Str)]) {
+  var text = "station,time,latitude,longitude,pressure,temperature,salinity\n"
+  for (name, day) in casts {
+    for pressure in 1000..=2000 by 20 {
+      text += "{name},{day}T00:00Z,-30,179.9,{pressure},4,34.5\n"
+    }
+  }
+
+  write_file("ship.csv", text)
+}
+
+// The ship has only station A, and the archive only a preliminary profile, on the index's line 4.
+fn with_station_a(scene: fn()) {
+  with_tool(() => {
+    write_casts([("A", "2024-03-01")])
+    Peers.lines = ["", line_near_a(preliminary_name)]
+    Peers.files.clear()
+    Peers.files[preliminary_name] = dive_near_a("R")
+    scene()
+  })
+}
+
+test "a review that redirects to the preliminary file is unavailable" {
+  with_station_a(() => {
+    Peers.redirects[review_name] = preliminary_name
+    is_listed = each(true, false)
+    if is_listed { Peers.lines.push(line_near_a(review_name)) }
+    expect floats() == false_review_result("R", is_listed)
+  })
+}
+
+test "a review whose own mode is R or A is unavailable" {
+  with_station_a(() => {
+    (mode, is_listed) = (each("R", "A"), each(true, false))
+    Peers.files[review_name] = dive_near_a(mode)
+    if is_listed { Peers.lines.push(line_near_a(review_name)) }
+    expect floats() == false_review_result(mode, is_listed)
+  })
+}
+
+fn false_review_result(mode: Str, is_listed: Bool) -> CommandResult {
+  reason = if is_listed {
+    "replaced by its reviewed edition"
+  } else {
+    "set aside, since it may have a review that's unavailable"
+  }
+
+  stdout = """
+    Found 1 profile within 100 km and 10 days of 1 station, and paired 0.
+    Compared every 10 dbar from 1000 dbar down, across gaps of at most 100 dbar.
+    INCOMPLETE: 1 profile couldn't be fetched or read.
+
+    Typical offsets, probe minus ship (°C, and practical salinity)
+    none
+
+    Pairings
+    none
+
+    Rejected
+    file                  reason
+    aoml/D5900001_001.nc  unavailable: it's named as reviewed, but its mode is {mode}
+    aoml/R5900001_001.nc  {reason}
+
+    """
+  stderr = "floats: the report is incomplete: 1 profile couldn't be fetched or read\n"
+  CommandResult { exit_code: 1, stdout, stderr }
 }
