@@ -69,6 +69,11 @@ spec fn has_good_fix(file: Dataset) -> Bool {
     and every flag in time_flags + position_flags { flag is '1' | '2' | '5' }
 }
 
+// Whether a file's own mode says that it has been reviewed, whatever it's named.
+pub spec fn says_reviewed(bytes: [u8]) -> Bool {
+  netcdf.open(bytes) returns file and file.first_chars("DATA_MODE") returns mode and mode == "D"
+}
+
 pub fn read(bytes: [u8], expected: ProfileId) -> Dive {
   claim if succeeds {
     netcdf.open(bytes) returns file

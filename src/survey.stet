@@ -60,6 +60,17 @@ pub fn run(source: Archive, found: Found, cruise: Cruise) -> Survey {
     }
   }
 
+  // Nothing is paired, or even judged, as reviewed unless the file that came says so itself.
+  claim every outcome in result.outcomes {
+    if outcome.entry.edition == :reviewed and outcome.verdict is :paired(_) | :rejected(_) {
+      any Archive.download(_, _, _) returned download {
+        outcome.entry == download.entry
+          and download.body is :bytes(bytes)
+          and argo.says_reviewed(bytes)
+      }
+    }
+  }
+
   // A review is looked for beside every copy.
   claim before Archive.download(_, _, copies) { copies == found.choice.copies }
 

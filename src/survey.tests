@@ -106,6 +106,27 @@ test "a preliminary edition counts only if no folder that lists it has a review"
   expect survey.offsets(8, :salinity) == [0.059]
 }
 
+test "however a review is found, it counts just in mode D, and its preliminary edition never does" {
+  (preliminary, review) = (entry(:preliminary, 7, 1), entry(:reviewed, 7, 1))
+  later_copy = Entry { ..preliminary, folder: "bodc", updated: "2025" }
+  listed = [each(preliminary, review), each(preliminary, review, later_copy)]
+  mode = each("R", "A", "D")
+  survey = survey_of(listed, [
+    ("aoml/D7_1", file(7, 1, mode)),
+    ("aoml/R7_1", file(7, 1, "R")),
+    ("bodc/R7_1", file(7, 1, "R")),
+  ])
+  expect survey.offsets(7, :salinity) == if mode == "D" { [0.01] } else { [] }
+  expect survey.is_complete() == (mode == "D")
+}
+
+test "a preliminary file counts as preliminary in any mode" {
+  (listed, mode) = (entry(:preliminary, 7, 1), each("R", "A", "D"))
+  survey = survey_of([listed], [("aoml/R7_1", file(7, 1, mode))])
+  expect survey.is_complete() and survey.outcomes.map(outcome => outcome.entry) == [listed]
+  expect survey.offsets(7, :salinity) == if mode == "R" { [0.059] } else { [0.01] }
+}
+
 data IndexLine { edition: Edition, is_elsewhere: Bool, is_later: Bool }
 
 test "the report has one row for each nearby file, however it's listed" (
