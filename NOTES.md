@@ -1,7 +1,7 @@
 # Notes
 
 ## Open questions
-- **Is a D file reviewed if its own mode says R or A?** It's taken as reviewed, by its name. So a mirror that answers for a missing D file with the R file gets preliminary numbers counted as "reviewed". The alternative is to call such a file unavailable.
+None.
 
 ## Rules that must always hold
 1. A reviewed profile always replaces its preliminary edition, and the two never both count.
@@ -12,6 +12,7 @@
 6. Every profile that the search finds is either paired with one station or rejected with a reason.
 7. If something couldn't be fetched or read, the report never passes for complete, except as rule 8 allows.
 8. A damaged line of the index leaves the report complete only if its own date puts it outside the search, and the report still tells of it.
+9. No pairing is called reviewed unless its file's own mode says so.
 
 ## Other rules
 SPEC.md is a brief. The owner has decided these:
@@ -20,6 +21,7 @@ SPEC.md is a brief. The owner has decided these:
 - Profiles are compared at matching pressures, in decibars.
 - The typical offset is the median, of probe minus ship: first over a pairing's levels, and then over a probe's pairings.
 - A profile that has no review yet counts, so one median can mix raw and adjusted profiles. Each pairing says which it is.
+- A D file whose first profile's mode is R or A is unavailable, like any review that can't be read. An R file is preliminary in any mode.
 - Distances to stations are compared in whole metres.
 - If a review is in another folder, and its path in the index can't be read, its preliminary edition still counts, in an INCOMPLETE report.
 - A later copy that's far away doesn't cancel a nearby one.

@@ -40,7 +40,7 @@ Each run reads the archive's whole index, which is about 300 MB, and saves nothi
 | `--max-gap` | 100 | The widest gap between good readings to interpolate across, in dbar. Bottle data may need more |
 | `--min-levels` | 5 | The fewest common levels that give an offset |
 
-It exits with 0 if the report is complete, even if it found nothing. It exits with 1 if the report is marked INCOMPLETE, because a profile or a line of the index couldn't be fetched or read, with 2 for bad options or stations, and with 3 if it couldn't get the index or write the report.
+It exits with 0 if the report is complete, even if it found nothing. It exits with 1 if the report is marked INCOMPLETE, because a profile or a line of the index couldn't be fetched or read, with 2 for bad options or stations, and with 3 if it couldn't get the index or write the report. A file that's named as reviewed, but whose own mode is R or A, is one that couldn't be read, and its preliminary edition doesn't count in its place.
 
 Damage that leaves a file well formed isn't noticed, since there's no checksum. Examples are a mirror's index that lacks its last lines, a line that broke off in its path and ran into the next, and a ship's file that's cut off in its last number.
 
@@ -54,7 +54,7 @@ Damage that leaves a file well formed isn't noticed, since there's no checksum. 
 Proved, for every input, each with the place where its proof stops:
 - **Near.** A profile is found exactly if the index puts one of its files within reach of some station, in both distance and time, not counting a preliminary edition whose review the index names. This starts from the index's lines as they were parsed, and takes the great-circle formula as given.
 - **The date line.** A longitude such as 190 gives the same place as -170, if it has at most nine decimal places. Turning the globe changes no distance, so the date line is like any other meridian. This starts from the number, and not its text.
-- **Editions.** A preliminary edition never gets an outcome if any line of the index names its review, near or far, whole or damaged. Otherwise it's used only if asking for the review gave a 404, beside it and each of its copies. It's only called replaced if its review is in the index or was read. An edition is known by its file's name. Reading that name from a line, and finding the copies, are only tested.
+- **Editions.** A preliminary edition never gets an outcome if any line of the index names its review, near or far, whole or damaged. Otherwise it's used only if asking for the review gave a 404, beside it and each of its copies. It's only called replaced if its review is in the index or was read. A file that's named as reviewed is paired only if its own mode is D, as the NetCDF reader gives it. Reading a file's name from a line, and finding the copies, are only tested.
 - **Once each.** Every profile that's found gets exactly one outcome, which is the verdict on the download for that profile. A probe's offset is a median of its own pairings' offsets, and its count is the number of those. No two of them are editions or copies of one profile.
 - **Pairing.** A profile whose file is read is paired exactly if it has a position, and a station in reach shares enough levels with it. That station is the nearest such, to the metre, then the closest in time, then the first. Otherwise the reason for rejecting it is true.
 - **A probe's flags.** Every reading that's used is flagged 1 or 2 in the file, as is its pressure, in the raw or adjusted variables as the file's mode says. No depth that has such a reading is lost, unless its numbers are impossible. A time or position that's flagged anything but 1, 2 or 5 is never used. This starts from the variables as the NetCDF reader gives them.

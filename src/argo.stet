@@ -1,7 +1,7 @@
 // Reads an Argo profile file. Only its first profile is read, since any others are extra samplings
 // of the same dive, such as one near the surface with the pump off.
 import ./compare { Profile, Quantity }
-import ./index { ProfileId }
+import ./index { Edition, ProfileId }
 import ./netcdf { Dataset, Malformed }
 import ./place { Fix }
 import ./series { Sample, Series }
@@ -74,7 +74,10 @@ pub spec fn says_reviewed(bytes: [u8]) -> Bool {
   netcdf.open(bytes) returns file and file.first_chars("DATA_MODE") returns mode and mode == "D"
 }
 
-pub fn read(bytes: [u8], expected: ProfileId) -> Dive {
+// `expected` and `edition` are what was asked for, which a mirror may not have sent.
+pub fn read(bytes: [u8], expected: ProfileId, edition: Edition) -> Dive {
+  claim if succeeds and edition == :reviewed { says_reviewed(bytes) }
+
   claim if succeeds {
     netcdf.open(bytes) returns file
       and follows_flags(result.profile.temperature, file, :temperature, result.is_adjusted)
@@ -94,10 +97,15 @@ pub fn read(bytes: [u8], expected: ProfileId) -> Dive {
 
   file = netcdf.open(bytes)
   if not holds(file, expected) { fail Malformed { problem: "it holds another profile" } }
-  is_adjusted = match file.first_chars("DATA_MODE") {
+  mode = file.first_chars("DATA_MODE")
+  is_adjusted = match mode {
     ['R'] => false
     ['A'] | ['D'] => true
     else => fail Malformed { problem: "its DATA_MODE isn't R, A or D" }
+  }
+
+  if edition == :reviewed and mode != "D" {
+    fail Malformed { problem: "it's named as reviewed, but its mode is {Char(mode[0])}" }
   }
 
   temperature = read_series(file, :temperature, is_adjusted)

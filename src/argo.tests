@@ -2,10 +2,10 @@ import time
 import ./argo_samples
 import ./netcdf_writer { Row }
 
-fn read_changed(mode: Str, changes: [(Str, Row)] = []) -> Dive {
+fn read_changed(mode: Str, changes: [(Str, Row)] = [], edition: Edition = :preliminary) -> Dive {
   var file = argo_samples.dive(7, 1, mode)
   for (name, row) in changes { file[name] = row }
-  read(netcdf_writer.encode(file), ProfileId { probe: 7, cycle: 1 })
+  read(netcdf_writer.encode(file), ProfileId { probe: 7, cycle: 1 }, edition)
 }
 
 fn readings(series: Series) -> Text {
@@ -50,7 +50,7 @@ test "a flagged or missing time or position gives no fix" {
 test "a probe may have no salinity sensor" {
   var file = argo_samples.dive(7, 1, "D")
   file.retain((name, _) => not name.starts_with("PSAL"))
-  profile = read(netcdf_writer.encode(file), ProfileId { probe: 7, cycle: 1 }).profile
+  profile = read(netcdf_writer.encode(file), ProfileId { probe: 7, cycle: 1 }, :reviewed).profile
   expect (profile.temperature.readings.size, profile.salinity.readings.size) == (3, 0)
 }
 
@@ -74,8 +74,15 @@ test "an unknown mode is refused, and so are columns of different lengths" {
   }
 }
 
+test "a file that's asked for as reviewed has to be in mode D" {
+  expect read_changed("D", edition: :reviewed).is_adjusted
+  mode = each("R", "A")
+  expect read_changed(mode, edition: :reviewed) fails e
+    and e.problem == "it's named as reviewed, but its mode is {mode}"
+}
+
 test "damage causes no panic" (changes: List<(u16, u8)>) {
   var bytes = netcdf_writer.encode(argo_samples.dive(7, 1, "D"))
   for (at, byte) in changes { bytes[at % bytes.size] = byte }
-  _ = read(bytes, ProfileId { probe: 7, cycle: 1 }) catch Malformed(_) { return }
+  _ = read(bytes, ProfileId { probe: 7, cycle: 1 }, each(Edition.all)) catch Malformed(_) { return }
 }

@@ -115,14 +115,17 @@ spec fn is_verdict_on(dive: Dive, cruise: Cruise, verdict: Verdict) -> Bool {
 }
 
 fn judge(download: Download, cruise: Cruise) -> Verdict {
-  claim if download.body is :bytes(bytes) and argo.read(bytes, download.entry.id) returns dive {
+  claim if download.body is :bytes(bytes)
+      and argo.read(bytes, download.entry.id, download.entry.edition) returns dive {
     is_verdict_on(dive, cruise, result)
   } else {
     result is :unavailable(_)
   }
 
   dive = match download.body {
-    :bytes(bytes) => argo.read(bytes, download.entry.id) catch e { return :unavailable(e.problem) }
+    :bytes(bytes) => argo.read(bytes, download.entry.id, download.entry.edition) catch e {
+      return :unavailable(e.problem)
+    }
     :missing => return :unavailable("the archive lists it, but doesn't have it")
     :failed(problem) => return :unavailable(problem)
   }
