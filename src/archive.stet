@@ -25,7 +25,7 @@ pub data Found { choice: Choice, damaged_lines: List<Size> }
 
 spec fn Found.is_search_of(self, region: Region) -> Bool {
   identical(@choice.region, region)
-    and @damaged_lines.size == @choice.lines.count(line => line is :damaged(_))
+    and @damaged_lines.size == @choice.lines.count(line => line is :damaged(_, _))
 }
 
 // The index has millions of lines, so it's searched as it arrives. If it breaks off, the search
@@ -88,7 +88,7 @@ fn search_index(region: Region, source: fn() -> List<u8>? fails web.SendResult) 
   while lines.next(source) {
     if lines.line().is_empty() { continue }
     line = index.read_line(lines.line(), has_ending: lines.line_with_ending().ends_with("\n"))
-    if line is :damaged(_) { damaged_lines.push(lines.number) }
+    if line is :damaged(_, _) { damaged_lines.push(lines.number) }
     progress.add(line)
   }
 

@@ -25,8 +25,9 @@ pub fn Entry.path(self) -> Text { "{@folder}/{@edition.letter}{@ending}" }
 // There's no fix if the probe never reported its time or position, as happens under ice.
 pub data Listing { entry: Entry, fix: Fix? }
 
-// `named` has the files whose paths can still be read.
-pub type Line = whole(Listing) | damaged(named: List<Entry>)
+// `named` has the files whose paths can still be read. `date` is when the line's profile was
+// measured, if that can still be told.
+pub type Line = whole(Listing) | damaged(named: List<Entry>, date: Moment?)
 
 // `has_ending` is false if the index stops without a line break after this line.
 pub fn read_line(line: [u8], has_ending: Bool = true) -> Line {
@@ -37,7 +38,16 @@ pub fn read_line(line: [u8], has_ending: Bool = true) -> Line {
   }
 
   // Two lines may have run together, so every field is tried.
-  :damaged(line.utf8_lossy().split(',').filter_map(field => parse_path(field, updated: "")))
+  named = line.utf8_lossy().split(',').filter_map(field => parse_path(field, updated: ""))
+  :damaged(named, date_of_damaged(line, has_ending))
+}
+
+// A line that was cut off, or ran into another, may hide profiles of any date, so it has none.
+fn date_of_damaged(line: [u8], has_ending: Bool) -> Moment? {
+  if not has_ending { return none }
+  [path, date, _, _, _, _, _, _] = line.split(',').list() else return none
+  if parse_path(try path.utf8(), updated: "") is none { return none }
+  parse_time(try date.utf8())
 }
 
 // Returns none if the line is damaged.

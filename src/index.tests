@@ -38,7 +38,7 @@ test "whatever happens after its path, a line names its file" (changes: List<(u8
   tail.truncate(each(tail.size, cut % tail.size))
   first = match read_line(concat([file, ",", tail])) {
     :whole(listing) => listing.entry
-    :damaged(named) => named[0]
+    :damaged(named, _) => named[0]
   }
 
   expect (first.path(), first.edition) == (file, :reviewed)
@@ -46,7 +46,8 @@ test "whatever happens after its path, a line names its file" (changes: List<(u8
 }
 
 test "a line whose path is damaged names no file" {
-  expect read_line("{file[..file.size - 4]},19970729200300,0.267,-16.032,{rest}") == :damaged([])
+  expect read_line("{file[..file.size - 4]},19970729200300,0.267,-16.032,{rest}")
+    == :damaged([], none)
 }
 
 test "a line whose date_update can't be read is damaged" {
@@ -71,4 +72,33 @@ test "a position that's written out is a place, or a fill value, or else damage"
   } else {
     expect listing is none
   }
+}
+
+test "a damaged line keeps its date, whatever is in its other six fields" (others: [List<u8>; 6]) {
+  var line = concat([file, ",19970729200300"])
+  for field in others {
+    line += concat([",", field.filter(byte => byte is not ',' | '\n')])
+  }
+
+  // No time of update ends like this, so the line is always damaged.
+  line.push(each('x', 0xff))
+  expect read_line(line) is :damaged(_, date) and date == time.parse("1997-07-29T20:03:00Z")
+}
+
+test "a damaged line has no date without eight fields, a path, a time and a line break" {
+  line = "{file},19970729200300,0.267,1799,{rest}"
+  expect read_line(line) is :damaged(_, some(_))
+  expect read_line(line, has_ending: false) is :damaged(_, none)
+  worse = each(
+    concat([line.cut_last(',').0]),
+    concat([line, ","]),
+    concat([line, line]),
+    concat([line.replace(file, "")]),
+    concat([line.replace(".nc", ".n")]),
+    concat([[0xff], line]),
+    concat([line.replace("19970729200300", ""), "x"]),  // A blank date isn't damage by itself.
+    concat([line.replace("19970729200300", "1997072920030")]),
+    concat([line.replace("19970729200300", "19970230200300")]),
+  )
+  expect read_line(worse) is :damaged(_, none)
 }

@@ -18,7 +18,7 @@ pub spec fn lists_review(lines: [Line], id: ProfileId) -> Bool {
   any line in lines {
     match line {
       :whole(listing) => listing.entry.id == id and listing.entry.edition == :reviewed
-      :damaged(named) => any entry in named { entry.id == id and entry.edition == :reviewed }
+      :damaged(named, _) => any entry in named { entry.id == id and entry.edition == :reviewed }
     }
   }
 }
@@ -53,7 +53,7 @@ pub fn Search.add(edit self, line: Line) {
       if entry.edition == :reviewed { @reviewed.add(entry.id) }
       if listing.fix is some(fix) and @region.has(fix) { @near.add(entry) }
     }
-    :damaged(named) => {
+    :damaged(named, _) => {
       @reviewed.extend(named.filter(entry => entry.edition == :reviewed).map(entry => entry.id))
     }
   }
