@@ -42,6 +42,10 @@ Each run reads the archive's whole index, which is about 300 MB, and saves nothi
 
 It exits with 0 if the report is complete, even if it found nothing. It exits with 1 if the report is marked INCOMPLETE, because a profile or a line of the index couldn't be fetched or read, with 2 for bad options or stations, and with 3 if it couldn't get the index or write the report. A file that's named as reviewed, but whose own mode is R or A, is one that couldn't be read, and its preliminary edition doesn't count in its place.
 
+A damaged line of the index doesn't make the report INCOMPLETE if its date is more than `--days` from every station's time. It has to have exactly eight fields and a line break, and a path and a date that can be read. A review that it names still replaces its preliminary edition, and the report's summary says:
+
+    Passed over 2 damaged lines of the index, dated outside the search, starting with line 5.
+
 Damage that leaves a file well formed isn't noticed, since there's no checksum. Examples are a mirror's index that lacks its last lines, a line that broke off in its path and ran into the next, and a ship's file that's cut off in its last number.
 
 ### The ship's file
@@ -61,7 +65,7 @@ Proved, for every input, each with the place where its proof stops:
 - **The ship's flags.** Every reading that's used comes from a row of its own station, where its flag and its pressure's or depth's are blank, 1 or 2. No depth is lost once a good reading has been read there. That every row and quantity gets read is only tested.
 - **Gaps.** There's a value at a depth exactly if there's a good reading there, or one on each side, no further apart than the limit. It's that reading, or is on the line between its two neighbours.
 - **Offsets.** A pairing's offset is a median of probe minus ship, over exactly the deep levels at which both it and one station have a value.
-- **Incomplete reports.** If a line of the index was damaged, or a profile couldn't be fetched or read, the report says INCOMPLETE, and the exit code isn't 0. Noticing the damage is only tested.
+- **Incomplete reports.** A damaged line of the index is passed over exactly if a date was read from it that's too far from every station's time, and then the report says "Passed over". If any other line was damaged, or a profile couldn't be fetched or read, the report says INCOMPLETE, and the exit code isn't 0. Noticing the damage, reading a damaged line's date, and the counts and line numbers that are printed are only tested.
 
 Only tested:
 - The great-circle formula, against known distances and against the chord through the Earth.

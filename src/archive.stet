@@ -2,7 +2,7 @@
 import streams
 import system
 import web
-import ./index { Edition, Entry }
+import ./index { Edition, Entry, Line }
 import ./place { Region }
 import ./search { Choice, Search }
 
@@ -20,12 +20,22 @@ pub fn at(url: Url) -> Archive {
 
 pub data Unavailable { problem: Text }
 
-// `damaged_lines` has the numbers of lines that couldn't be read, and may have listed a profile.
-pub data Found { choice: Choice, damaged_lines: List<Size> }
+// `damaged_lines` has the numbers of lines that couldn't be read, and may have listed a nearby
+// profile. `passed_over` has those of the other damaged lines, which are dated outside the search.
+pub data Found { choice: Choice, damaged_lines: List<Size>, passed_over: List<Size> }
+
+spec fn is_passed_over(line: Line, region: Region) -> Bool {
+  line is :damaged(_, some(date)) and not region.spans(date)
+}
+
+spec fn may_hide_profile(line: Line, region: Region) -> Bool {
+  line is :damaged(_, _) and not is_passed_over(line, region)
+}
 
 spec fn Found.is_search_of(self, region: Region) -> Bool {
   identical(@choice.region, region)
-    and @damaged_lines.size == @choice.lines.count(line => line is :damaged(_, _))
+    and @damaged_lines.size == @choice.lines.count(line => may_hide_profile(line, region))
+    and @passed_over.size == @choice.lines.count(line => is_passed_over(line, region))
 }
 
 // The index has millions of lines, so it's searched as it arrives. If it breaks off, the search
@@ -84,15 +94,23 @@ fn search_index(region: Region, source: fn() -> List<u8>? fails web.SendResult) 
   while lines.next(source) and lines.line().starts_with("#") {}
   if lines.line() != index.header.bytes { fail Unavailable { problem: "it isn't an Argo index" } }
 
-  var progress = Search(region), damaged_lines = List<Size>()
+  var progress = Search(region), damaged_lines = List<Size>(), passed_over = List<Size>()
   while lines.next(source) {
+    invariant damaged_lines.size == progress.lines.count(line => may_hide_profile(line, region))
+    invariant passed_over.size == progress.lines.count(line => is_passed_over(line, region))
+
     if lines.line().is_empty() { continue }
     line = index.read_line(lines.line(), has_ending: lines.line_with_ending().ends_with("\n"))
-    if line is :damaged(_, _) { damaged_lines.push(lines.number) }
+    match line {
+      :whole(_) => {}
+      :damaged(_, some(date)) if not region.has_time(date) => passed_over.push(lines.number)
+      :damaged(_, _) => damaged_lines.push(lines.number)
+    }
+
     progress.add(line)
   }
 
-  Found { choice: progress.choose(), damaged_lines }
+  Found { choice: progress.choose(), damaged_lines, passed_over }
 }
 
 // `entry` is the file that was fetched, or that should have been.

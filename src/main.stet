@@ -82,6 +82,14 @@ fn run(options: Options) {
     }
   }
 
+  // No line of the index is passed over if its date is near any of the cruise's stations.
+  claim before survey.run(_, found, cruise) {
+    every time: Moment {
+      found.choice.region.spans(time)
+        == any station in cruise.stations { place.is_in_window(station.fix, time, cruise.reach) }
+    }
+  }
+
   claim before report.write(results, _) {
     any Archive.search(_, _) returned found { results.accounts_for(found) }
   }

@@ -8,6 +8,7 @@ import ./netcdf_writer
 
 shared type FakeArchive {
   lines: List<Text> = [],
+  last_ending: Text = "\n",
   files: Map<Text, List<u8>> = Map(),
   redirects: Map<Text, Text> = Map(),
 }
@@ -16,7 +17,7 @@ FakeArchive is Peers {
   fn respond(edit self, request: PeerRequest) -> FakeResponse {
     match request.route {
       ["GET", "ar_index_global_prof.txt"] => FakeResponse {
-        body: "# Title\n{index.header}\n{@lines.join("\n")}\n",
+        body: "# Title\n{index.header}\n{@lines.join("\n")}{@last_ending}",
       }
       ["GET", "dac", "aoml", name] => {
         if @redirects.get(name) is some(other) {
@@ -274,4 +275,88 @@ fn false_review_result(mode: Str, is_listed: Bool) -> CommandResult {
     """
   stderr = "floats: the report is incomplete: 1 profile couldn't be fetched or read\n"
   CommandResult { exit_code: 1, stdout, stderr }
+}
+
+fn damaged_line(date: Str = "20090301000000") -> Text {
+  "aoml/5900002/profiles/R5900002_001.nc,{date},40.000,1799.00,A,846,AO,20240601000000"
+}
+
+const passed_over_line_5 =
+  "Passed over 1 damaged line of the index, dated outside the search, starting with line 5."
+
+const incomplete_at_line_5 =
+  "INCOMPLETE: 1 line of the index couldn't be read, starting with line 5."
+
+// Returns the exit code, and what the summary says after its "Compared every" line.
+fn warnings(outcome: CommandResult) -> (Int, Text) {
+  (outcome.exit_code, outcome.stdout.cut_text("\n\n").0.lines()[2..].join("\n"))
+}
+
+test "a damaged line from another year is told of, and leaves the report complete" {
+  with_station_a(() => {
+    Peers.lines.push(damaged_line())
+    stdout = """
+      Found 1 profile within 100 km and 10 days of 1 station, and paired 1.
+      Compared every 10 dbar from 1000 dbar down, across gaps of at most 100 dbar.
+      Passed over 1 damaged line of the index, dated outside the search, starting with line 5.
+
+      Typical offsets, probe minus ship (°C, and practical salinity)
+      probe    temperature  profiles  salinity  profiles
+      5900001       0.0000         1   +0.0200         1
+
+      Pairings
+      file                  edition      values  station    km  days  temperature  levels  salinity  levels
+      aoml/R5900001_001.nc  preliminary  raw     A        19.3   0.0       0.0000     101   +0.0200     101
+
+      Rejected
+      none
+
+      """
+    expect floats() == CommandResult { stdout }
+  })
+}
+
+test "a damaged line is passed over only if it's more than --days from the station" {
+  with_station_a(() => {
+    Peers.lines.push(damaged_line(each("20240311000001", "20240219235959")))
+    expect warnings(floats()) == (0, passed_over_line_5)
+    expect warnings(floats("--days 10.01")) == (1, incomplete_at_line_5)
+    Peers.lines[2] = damaged_line(each("20240311000000", "20240220000000"))
+    expect warnings(floats()) == (1, incomplete_at_line_5)
+  })
+}
+
+test "a damaged line between two stations' windows is passed over" {
+  with_station_a(() => {
+    write_casts([("A", "2024-03-01"), ("B", "2024-06-01")])
+    Peers.lines.push(damaged_line("20240415000000"))
+    expect warnings(floats()) == (0, passed_over_line_5)
+    Peers.lines[2] = damaged_line("20240525000000")
+    expect warnings(floats()) == (1, incomplete_at_line_5)
+  })
+}
+
+test "lines that ran together or have no line break aren't passed over" {
+  with_station_a(() => {
+    run_together = damaged_line().cut_text("00,1799").0 + damaged_line().replace("1799", "179")
+    Peers.lines += [damaged_line(), run_together, damaged_line()]
+    Peers.last_ending = each("", "\r")
+    incomplete = "INCOMPLETE: 2 lines of the index couldn't be read, starting with line 6."
+    expect warnings(floats()) == (1, "{passed_over_line_5}\n{incomplete}")
+  })
+}
+
+test "a review on a line that's passed over still replaces its preliminary edition" {
+  with_station_a(() => {
+    Peers.lines += [damaged_line(), damaged_line().replace("R5900002", "D5900001")]
+    Peers.last_ending = each("\n", "\r\n")
+    outcome = floats()
+    expect warnings(outcome)
+      == (
+        0,
+        "Passed over 2 damaged lines of the index, dated outside the search, starting with line 5.",
+      )
+    expect outcome.stdout.contains("and paired 0.") and outcome.stderr == ""
+    expect outcome.stdout.contains("aoml/R5900001_001.nc  replaced by its reviewed edition")
+  })
 }

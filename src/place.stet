@@ -102,8 +102,11 @@ pub proof fn date_line_is_ignored(a: Fix, b: Fix, turned_a: Fix, turned_b: Fix, 
 
 // Both limits are inclusive.
 pub spec fn is_in_reach(station: Fix, spot: Fix, reach: Separation) -> Bool {
-  separation(station, spot).km <= reach.km
-    and (station.time.micros() - spot.time.micros()).abs() <= reach.time.micros()
+  separation(station, spot).km <= reach.km and is_in_window(station, spot.time, reach)
+}
+
+pub spec fn is_in_window(station: Fix, time: Moment, reach: Separation) -> Bool {
+  (station.time.micros() - time.micros()).abs() <= reach.time.micros()
 }
 
 pub fn Separation.is_within(self, reach: Separation) -> Bool {
@@ -122,9 +125,18 @@ pub spec fn Region.reaches(self, spot: Fix) -> Bool {
   any station in @stations { is_in_reach(station, spot, @reach) }
 }
 
+// Whether some station is near enough to a time, wherever it is.
+pub spec fn Region.spans(self, time: Moment) -> Bool {
+  any station in @stations { is_in_window(station, time, @reach) }
+}
+
 pub fn Region.new(stations: [Fix], reach: Separation) -> Region {
   claim every spot: Fix {
     result.reaches(spot) == any station in stations { is_in_reach(station, spot, reach) }
+  }
+
+  claim every time: Moment {
+    result.spans(time) == any station in stations { is_in_window(station, time, reach) }
   }
 
   Region { stations: stations.sorted_by(station => station.time), reach }
@@ -140,4 +152,13 @@ pub fn Region.has(self, spot: Fix) -> Bool {
   }
 
   false
+}
+
+pub fn Region.has_time(self, time: Moment) -> Bool {
+  claim result == @spans(time)
+
+  // Ruling out a time loses no profile, wherever it was measured.
+  claim result or every spot: Fix { spot.time != time or not @reaches(spot) }
+
+  @stations.any(station => max(station.time, time) - min(station.time, time) <= @reach.time)
 }

@@ -81,3 +81,12 @@ test "a region on the date line is the same as one at Greenwich, with every stat
   expect Region(stations.map(station => station.around(180)), reach).has(spot.around(180))
     == expected
 }
+
+test "a region has the times that are near any station's, whatever the distance allowed" (
+  stations: List<Spot>,
+  day: Small,
+) {
+  region = Region(stations.map(station => station.around(0)), Separation { km: 0, time: 48h })
+  expect region.has_time(Moment.epoch() + 24h * day)
+    == stations.any(station => (station.day - day).abs() <= 2)
+}

@@ -9,6 +9,7 @@ import ./survey { Cruise, Survey }
 pub fn write(results: Survey, cruise: Cruise) -> Text {
   proved require results.has_each_profile_once()
   claim results.is_complete() or result.contains("INCOMPLETE: ")
+  claim results.passed_over.is_empty() or result.contains("Passed over ")
 
   [
     summary(results, cruise),
@@ -20,6 +21,7 @@ pub fn write(results: Survey, cruise: Cruise) -> Text {
 
 fn summary(results: Survey, cruise: Cruise) -> Text {
   claim results.is_complete() or result.contains("INCOMPLETE: ")
+  claim results.passed_over.is_empty() or result.contains("Passed over ")
 
   profiles = results.outcomes.size.with_noun("profile", "profiles")
   stations = cruise.stations.size.with_noun("station", "stations")
@@ -29,6 +31,12 @@ fn summary(results: Survey, cruise: Cruise) -> Text {
   var text = "Found {profiles} within {reach} of {stations}, and paired {paired}.\n"
   text += "Compared every {dbar(method.step)} from {dbar(method.deep)} down, "
   text += "across gaps of at most {dbar(method.max_gap)}.\n"
+  if results.passed_over.first() is some(first) {
+    lines = results.passed_over.size.with_noun("damaged line", "damaged lines")
+    text += "Passed over {lines} of the index, dated outside the search, "
+    text += "starting with line {first}.\n"
+  }
+
   if shortfall(results) is some(missing) { text += "INCOMPLETE: {missing}.\n" }
   text
 }

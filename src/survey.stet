@@ -25,6 +25,7 @@ pub data Survey {
   set_aside: List<Entry> = [],
   copies: List<Entry> = [],
   damaged_lines: List<Size> = [],
+  passed_over: List<Size> = [],
 }
 
 pub spec fn Survey.has_each_profile_once(self) -> Bool {
@@ -42,6 +43,7 @@ pub spec fn Survey.accounts_for(self, found: Found) -> Bool {
         and not search.is_superseded(found.choice.lines, outcome.entry)
     })
     and @damaged_lines == found.damaged_lines
+    and @passed_over == found.passed_over
 }
 
 pub fn run(source: Archive, found: Found, cruise: Cruise) -> Survey {
@@ -102,6 +104,7 @@ pub fn run(source: Archive, found: Found, cruise: Cruise) -> Survey {
     set_aside,
     copies: found.choice.copies,
     damaged_lines: found.damaged_lines,
+    passed_over: found.passed_over,
   }
 }
 

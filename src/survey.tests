@@ -40,7 +40,7 @@ fn survey_of(listed: [Entry], files: [(Text, List<u8>)]) -> Survey {
     http.by_url["https://argo.example/dac/{name}.nc"] = reply
   }
 
-  found = Found { choice: progress.choose(), damaged_lines: [] }
+  found = Found { choice: progress.choose(), damaged_lines: [], passed_over: [] }
   with Http = edit http { run(archive.at("https://argo.example"), found, cruise()) }
 }
 
