@@ -167,6 +167,24 @@ test "bad input is refused" {
   })
 }
 
+test "a refusal names what's wrong, and prints no report" {
+  header = "station,time,latitude,longitude,pressure,temperature,salinity"
+  row = "A,2024-03-01T00:00Z,-30,179.9,1000,4,34.5"
+  cases: [(Text, Text, Text)] = [
+    ("--archive argo-mirror", "{header}\n{row}\n", "--archive"),
+    ("--days -1", "{header}\n{row}\n", "--days"),
+    ("", "{header.replace("temperature", "depth")}\n{row.replace(",4,", ",990,")}\n", "depth"),
+    ("", "{header}\nA,,-30,179.9,1000,4,34.5\n", "time"),
+  ]
+  with_tool(() => {
+    for (options, text, culprit) in cases {
+      write_file("ship.csv", text)
+      outcome = run_command("ship.csv {options}")
+      expect (outcome.exit_code, outcome.stdout) == (2, "") and outcome.stderr.contains(culprit)
+    }
+  })
+}
+
 test "a preliminary edition isn't called replaced by a review that may not exist" {
   with_tool(() => {
     Peers.files["D8_1.nc"] = copy "<h1>No such file</h1>".bytes

@@ -50,3 +50,15 @@ print(f"the long cruise took {time.monotonic() - start:.1f} s")
 assert result.returncode == 0, result.stderr
 expected = [[str(probe), "+0.0100", "1", "-0.0200", "1"] for probe in range(6900000, 6900500)]
 assert fake_argo.tables(result.stdout)[0] == expected
+
+# The same, with an impossible longitude on every line that's far away. One in 25 of those is from the cruise's week.
+files[INDEX] = files[INDEX].replace(b"-20.125", b"1799.00")
+start = time.monotonic()
+result = fake_argo.run(ship, files)
+print(f"with a damaged index, it took {time.monotonic() - start:.1f} s")
+assert result.returncode == 1, result.stderr
+assert result.stdout.splitlines()[2:4] == [
+    "Passed over 3,360,000 damaged lines of the index, dated outside the search, starting with line 3.",
+    "INCOMPLETE: 140,000 lines of the index couldn't be read, starting with line 27.",
+], result.stdout[:500]
+assert fake_argo.tables(result.stdout)[0] == expected
