@@ -48,6 +48,10 @@ A damaged line of the index doesn't make the report INCOMPLETE if its date is mo
 
 Damage that leaves a file well formed isn't noticed, since there's no checksum. Examples are a mirror's index that lacks its last lines, a line that broke off in its path and ran into the next, and a ship's file that's cut off in its last number.
 
+There are two limits on choosing among a profile's files:
+- If its review is in another folder, and that path in the index can't be read, the preliminary profile still counts. The report is then INCOMPLETE.
+- A later copy that's far away doesn't cancel a nearby one. So a profile whose position was since corrected in another folder can still count, with no warning.
+
 ### The ship's file
 - `station`, `time`, `latitude` and `longitude` are required, and have to be the same on all of a station's rows, so give each cast its own name. A time is ISO 8601, and is UTC unless it has an offset. Longitudes run east, from -180 to 360.
 - Give either `pressure` in dbar or `depth` in metres, and one or both of `temperature` (in situ, °C, ITS-90) and `salinity` (practical). A missing number is blank, NaN or -999.

@@ -378,3 +378,12 @@ test "a review on a line that's passed over still replaces its preliminary editi
     expect outcome.stdout.contains("aoml/R5900001_001.nc  replaced by its reviewed edition")
   })
 }
+
+test "a preliminary profile counts, in an incomplete report, if its review's path can't be read" {
+  with_station_a(() => {
+    Peers.lines.push(line_near_a("D5900001_001.n").replace("aoml", "csiro"))
+    outcome = floats()
+    expect warnings(outcome) == (1, incomplete_at_line_5)
+    expect outcome.stdout.contains("aoml/R5900001_001.nc  preliminary")
+  })
+}

@@ -46,3 +46,8 @@ test "a profile that's listed twice is chosen once, in its latest copy" {
   expect outcome([(first, true), (entry(:reviewed, 1, "aoml", "2025"), true)]) == "aoml/D1||"
   expect outcome([(first, true), (entry(:reviewed, 1, "bodc", "2025"), true)]) == "bodc/D1||aoml/D1"
 }
+
+test "a later copy that's far away doesn't cancel a nearby one" {
+  files = [(entry(:reviewed, 1), true), (entry(:reviewed, 1, "bodc", "2025"), false)]
+  expect outcome(files) == "aoml/D1||"
+}
