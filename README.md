@@ -69,7 +69,7 @@ Proved, for every input, each with the place where its proof stops:
 - **The ship's flags.** Every reading that's used comes from a row of its own station, where its flag and its pressure's or depth's are blank, 1 or 2. No depth is lost once a good reading has been read there. That every row and quantity gets read is only tested.
 - **Gaps.** There's a value at a depth exactly if there's a good reading there, or one on each side, no further apart than the limit. It's that reading, or is on the line between its two neighbours.
 - **Offsets.** A pairing's offset is a median of probe minus ship, over exactly the deep levels at which both it and one station have a value.
-- **Incomplete reports.** A damaged line of the index is passed over exactly if a date was read from it that's too far from every station's time, and then the report says "Passed over". If any other line was damaged, or a profile couldn't be fetched or read, the report says INCOMPLETE, and the exit code isn't 0. Noticing the damage, reading a damaged line's date, and the counts and line numbers that are printed are only tested.
+- **Incomplete reports.** If the date that was read from a damaged line of the index is too far from every station's time, the report says "Passed over". If any other line was damaged, or a profile couldn't be fetched or read, the report says INCOMPLETE, and the exit code isn't 0. Noticing the damage, reading a damaged line's date, and the counts and line numbers that are printed are only tested.
 
 Only tested:
 - The great-circle formula, against known distances and against the chord through the Earth.
