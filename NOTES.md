@@ -7,18 +7,27 @@ None.
 1. A reviewed profile always replaces its preliminary edition, and the two never both count.
 2. No value is interpolated across an oversized gap, or beyond the measured depths.
 3. A search finds each qualifying profile once, even across the date line.
-4. A flagged reading never affects an offset.
-5. A probe's offset comes only from deep water, at depths where both it and the ship have a value.
+4. A flagged reading never affects an offset, even through potential temperature (θ).
+5. A probe's offset comes only from deep water, where both it and the ship have a value: at one depth, or for salinity with `--match theta`, as rules 10 and 11 say.
 6. Every profile that the search finds is either paired with one station or rejected with a reason.
 7. If something couldn't be fetched or read, the report never passes for complete, except as rule 8 allows.
 8. A damaged line of the index leaves the report complete only if its own date puts it outside the search, and the report still tells of it.
 9. No pairing is called reviewed unless its file's own mode says so.
+10. A match by θ joins water of the same θ, deep on both sides, and at most `--max-shift` apart.
+11. No match by θ crosses an oversized gap, or goes beyond the measured depths.
 
 ## Other rules
 SPEC.md is a brief. The owner has decided these:
 - The archive is an Argo Global Data Assembly Centre, or any mirror of one: the profile index, and a NetCDF file for each profile. Argo's delayed-mode (D) files are the reviewed editions, and its real-time (R) files the preliminary ones.
 - By default, near is 100 km and 10 days, deep is 1,000 dbar and below, and a gap of more than 100 dbar is oversized. Each is an option.
-- Profiles are compared at matching pressures, in decibars.
+- Profiles are compared at matching pressures, in decibars. With `--match theta`, salinity is compared at matching θ, and never falls back on pressures.
+- θ is by the UNESCO 1983 formula, referred to 0 dbar. The temperature is multiplied by 1.00024 going in, and divided coming out.
+- The probe has a θ at each common level where it has both quantities. The ship has a point at each pressure, from `--deep` down, where it has a good reading of both, and neighbouring points are joined if they're at most `--max-gap` apart.
+- A level's θ is found at each point that has it, and between joined points if it's strictly between theirs, where the ship's salinity and pressure are linear in θ. The match is the nearest such place in pressure, or the shallower of two, and there's none if that's more than `--max-shift` away (250 dbar by default).
+- Before they're compared, θ and salinity are rounded to four decimal places, and pressures to two. Halves go to even.
+- With theta, a profile is paired with the nearest station in reach that gives a salinity offset, or else the nearest that gives a temperature offset. Both offsets come from that station. Salinity's levels are the matched ones, also in the reason for a rejection.
+- With theta, the report says so after "Compared every", and has three more columns: a pairing's `spread` and `shift`, which need a salinity offset, and a probe's `range`, which needs two.
+- `--max-shift` is refused without `--match theta`. That is refused if no station has a good temperature and salinity at one pressure, however shallow.
 - The typical offset is the median, of probe minus ship: first over a pairing's levels, and then over a probe's pairings.
 - A profile that has no review yet counts, so one median can mix raw and adjusted profiles. Each pairing says which it is.
 - A D file whose first profile's mode is R or A is unavailable, like any review that can't be read. An R file is preliminary in any mode.
@@ -42,6 +51,10 @@ These were decided here:
 - A longitude is rounded to nine decimal places, and 190 is the same as -170, even between two rows of one station.
 - The search goes by the index's time and position, and passes over a profile that has none. Pairing goes by those in the profile's file.
 - A position in the index is unknown if it's blank, or is nines that no place has, such as -99.999 or 99999. Any other impossible one makes its line unreadable.
-- A profile is paired with the nearest station in reach that gives an offset for either quantity. Ties go to the closest in time, and then to the first in the ship's file. A station may have many profiles.
+- By pressure, a profile is paired with the nearest station in reach that gives an offset for either quantity. With either way of matching, ties go to the closest in time, and then to the first in the ship's file. A station may have many profiles.
+- A probe's temperature and salinity at a level are the same with either way of matching, and its θ comes from those. Between two readings, it's the change from the upper one that's rounded half to even.
+- A ship's point may take its temperature and its salinity from two rows at one pressure.
+- Of two places with a level's θ whose pressures round to the same, the upper one is the match.
+- Spread is measured from the offset as it's printed. Shift is the exact median, rounded once to whole dbar, with halves to even.
 - A call is tried up to four times, and four profiles are fetched at once. Redirects are followed only inside the archive's URL.
 - An index that's sent with neither a length nor chunks is refused, since it could be cut short unnoticed. So is one with a line of over a megabyte.
