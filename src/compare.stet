@@ -35,11 +35,12 @@ pub type LevelCount = Int where it >= 1
 // The common levels are at `deep`, and at every `step` below it.
 pub data Method { deep: Pressure, step: Step, max_gap: Gap, min_levels: LevelCount }
 
-spec fn Method.is_level(self, level: Pressure) -> Bool {
+pub spec fn Method.is_level(self, level: Pressure) -> Bool {
   level >= @deep and (level.units - @deep.units) % @step.units == 0
 }
 
-pub data Match { level: Pressure, ship: Value, probe: Value }
+// The probe's value at a common level, and the ship's that it's compared with, at `ship_pressure`.
+pub data Match { level: Pressure, ship_pressure: Pressure, ship: Value, probe: Value }
 
 pub type Offset = Amount where -100 <= it <= 100
 
@@ -54,6 +55,7 @@ pub fn Match.offset(self) -> Offset {
 pub fn matches(ship: Series, probe: Series, method: Method) -> List<Match> {
   claim every found in result {
     method.is_level(found.level)
+      and found.ship_pressure == found.level
       and ship.value_at(found.level, method.max_gap) == found.ship
       and probe.value_at(found.level, method.max_gap) == found.probe
   }
@@ -82,7 +84,7 @@ pub fn matches(ship: Series, probe: Series, method: Method) -> List<Match> {
     level: Pressure = Decibars.units(units)
     ship_value = ship.value_at(level, method.max_gap) else continue
     probe_value = probe.value_at(level, method.max_gap) else continue
-    found.push(Match { level, ship: ship_value, probe: probe_value })
+    found.push(Match { level, ship_pressure: level, ship: ship_value, probe: probe_value })
   }
 
   found

@@ -11,10 +11,10 @@ test "profiles are compared at common levels, whatever depths each was measured 
   probe = series_of([(990, 5.35), (1080, 4.45), (1170, 3.55)])
   expect compare(ship, probe, method) == Comparison {
     matches: [
-      Match { level: 1000, ship: 5, probe: 5.25 },
-      Match { level: 1050, ship: 4.5, probe: 4.75 },
-      Match { level: 1100, ship: 4, probe: 4.25 },
-      Match { level: 1150, ship: 3.5, probe: 3.75 },
+      Match { level: 1000, ship_pressure: 1000, ship: 5, probe: 5.25 },
+      Match { level: 1050, ship_pressure: 1050, ship: 4.5, probe: 4.75 },
+      Match { level: 1100, ship_pressure: 1100, ship: 4, probe: 4.25 },
+      Match { level: 1150, ship_pressure: 1150, ship: 3.5, probe: 3.75 },
     ],
     offset: 0.25,
   }

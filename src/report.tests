@@ -20,7 +20,7 @@ fn reviewed(cycle: u32, verdict: Verdict) -> Outcome {
 }
 
 fn salty_by(offset: Offset) -> Verdict {
-  matches = List.filled(3, Match { level: 1000, ship: 34, probe: 34 + offset })
+  matches = List.filled(3, Match { level: 1000, ship_pressure: 1000, ship: 34, probe: 34 + offset })
   :paired(Pairing {
     station: "A",
     separation: Separation { km: 12.34, time: 36h },
