@@ -32,8 +32,17 @@ pub type Step = Decibars where 1 <= it <= 12_000
 pub type Gap = Decibars where it >= 0
 pub type LevelCount = Int where it >= 1
 
+// How salinity is matched. Temperature is always compared at matching pressures.
+pub type Matching = pressure | theta(max_shift: Gap)
+
 // The common levels are at `deep`, and at every `step` below it.
-pub data Method { deep: Pressure, step: Step, max_gap: Gap, min_levels: LevelCount }
+pub data Method {
+  deep: Pressure,
+  step: Step,
+  max_gap: Gap,
+  min_levels: LevelCount,
+  matching: Matching = :pressure,
+}
 
 pub spec fn Method.is_level(self, level: Pressure) -> Bool {
   level >= @deep and (level.units - @deep.units) % @step.units == 0
@@ -107,14 +116,21 @@ pub fn typical(offsets: [Offset]) -> Offset? {
 // levels.
 pub data Comparison { matches: List<Match>, offset: Offset? }
 
-pub fn compare(ship: Series, probe: Series, method: Method) -> Comparison {
-  claim result.matches == matches(ship, probe, method)
-  claim (result.offset is not none) == (result.matches.size >= method.min_levels)
+pub fn Comparison.of(take levels: List<Match>, min_levels: LevelCount) -> Comparison {
+  claim result.matches == old levels
+  claim (result.offset is not none) == (result.matches.size >= min_levels)
   claim if result.offset is not none {
     result.offset == typical(result.matches.map(found => found.offset()))
   }
 
-  levels = matches(ship, probe, method)
-  if levels.size < method.min_levels { return Comparison { matches: levels, offset: none } }
+  if levels.size < min_levels { return Comparison { matches: levels, offset: none } }
   Comparison { offset: typical(levels.map(found => found.offset())), matches: levels }
+}
+
+// Compares at matching pressures.
+pub fn compare(ship: Series, probe: Series, method: Method) -> Comparison {
+  claim result.matches == matches(ship, probe, method)
+  claim result == Comparison.of(result.matches, method.min_levels)
+
+  Comparison.of(matches(ship, probe, method), method.min_levels)
 }

@@ -1,9 +1,10 @@
 // Pairs a probe's dive with one of the ship's stations, or says why none will do.
 import ./argo { Dive }
-import ./compare { Comparison, Method, Quantity }
+import ./compare { Comparison, Match, Method, Profile, Quantity }
 import ./place { Fix, Separation }
 import ./series { Pressure }
 import ./stations { Station }
+import ./theta
 
 pub data Pairing {
   station: Text,
@@ -27,13 +28,22 @@ pub type Mismatch =
   | too_shallow(deepest: Pressure)
   | too_few_levels(most: Size)
 
+fn compare_salinity(ship: Profile, probe: Profile, method: Method) -> Comparison {
+  match method.matching {
+    :pressure => compare.compare(ship.salinity, probe.salinity, method)
+    :theta(max_shift) => {
+      Comparison.of(theta.matches(ship, probe, method, max_shift), method.min_levels)
+    }
+  }
+}
+
 fn compare_with(dive: Dive, station: Station, separation: Separation, method: Method) -> Pairing {
   Pairing {
     station: station.name,
     separation,
     is_adjusted: dive.is_adjusted,
     temperature: compare.compare(station.profile.temperature, dive.profile.temperature, method),
-    salinity: compare.compare(station.profile.salinity, dive.profile.salinity, method),
+    salinity: compare_salinity(station.profile, dive.profile, method),
   }
 }
 
@@ -73,12 +83,19 @@ fn nearest_first(stations: [Station], fix: Fix, reach: Separation) -> List<Candi
   nearby.sorted_by(found => (found.separation.metres(), found.separation.time, found.at))
 }
 
+spec fn salinity_matches(ship: Profile, probe: Profile, method: Method) -> List<Match> {
+  match method.matching {
+    :pressure => compare.matches(ship.salinity, probe.salinity, method)
+    :theta(max_shift) => theta.matches(ship, probe, method, max_shift)
+  }
+}
+
 // The most common levels that either quantity has.
 spec fn shared_levels(dive: Dive, station: Station, method: Method) -> Int {
   (ship, probe) = (station.profile, dive.profile)
   max(
     compare.matches(ship.temperature, probe.temperature, method).size,
-    compare.matches(ship.salinity, probe.salinity, method).size,
+    salinity_matches(ship, probe, method).size,
   )
 }
 
@@ -86,6 +103,12 @@ spec fn will_do(dive: Dive, station: Station, reach: Separation, method: Method)
   dive.fix is some(fix)
     and place.is_in_reach(station.fix, fix, reach)
     and shared_levels(dive, station, method) >= method.min_levels
+}
+
+// With theta, a station that gives no salinity offset comes after all those that do.
+spec fn is_last_resort(dive: Dive, station: Station, method: Method) -> Bool {
+  method.matching is :theta(_)
+    and salinity_matches(station.profile, dive.profile, method).size < method.min_levels
 }
 
 // Whether no station that will do goes before the one at `at`.
@@ -101,12 +124,16 @@ spec fn is_best(
     and will_do(dive, stations[at], reach, method)
     and every other_at, other in stations {
       if will_do(dive, other, reach, method) {
-        goes_before(
-          place.separation(stations[at].fix, fix),
-          at,
-          place.separation(other.fix, fix),
-          other_at,
-        )
+        if is_last_resort(dive, stations[at], method) != is_last_resort(dive, other, method) {
+          is_last_resort(dive, other, method)
+        } else {
+          goes_before(
+            place.separation(stations[at].fix, fix),
+            at,
+            place.separation(other.fix, fix),
+            other_at,
+          )
+        }
       }
     }
 }
@@ -118,11 +145,11 @@ spec fn Pairing.is_of(self, dive: Dive, station: Station, method: Method) -> Boo
     and identical(@separation, place.separation(station.fix, fix))
     and @is_adjusted == dive.is_adjusted
     and @temperature == compare.compare(ship.temperature, probe.temperature, method)
-    and @salinity == compare.compare(ship.salinity, probe.salinity, method)
+    and @salinity == Comparison.of(salinity_matches(ship, probe, method), method.min_levels)
 }
 
 // Chooses the nearest station within reach that gives an offset, so a shallow cast doesn't hide a
-// deep one that's a little further away.
+// deep one that's a little further away. With theta, one that gives a salinity offset comes first.
 pub fn pair(dive: Dive, stations: [Station], reach: Separation, method: Method) -> Pairing {
   // A dive is rejected only if no station will do.
   claim if fails {
@@ -163,21 +190,25 @@ pub fn pair(dive: Dive, stations: [Station], reach: Separation, method: Method) 
   if deepest < method.deep { fail Mismatch.too_shallow(deepest) }
 
   var most_levels: Size = 0
+  var last_resort: Pairing? = none
   for tried, candidate in nearby {
-    invariant most_levels < method.min_levels
+    invariant (last_resort is none) == (most_levels < method.min_levels)
     invariant every found in nearby[..tried] {
       shared_levels(dive, stations[found.at], method) <= most_levels
     }
 
     pairing = compare_with(dive, stations[candidate.at], candidate.separation, method)
-    if Quantity.all.any(quantity => pairing.of(quantity).offset is not none) { return pairing }
-
     for quantity in Quantity.all {
       most_levels = max(most_levels, pairing.of(quantity).matches.size)
     }
+
+    if pairing.salinity.offset is not none { return pairing }
+    if pairing.temperature.offset is none { continue }
+    if method.matching is :pressure { return pairing }
+    if last_resort is none { last_resort = pairing }
   }
 
-  fail Mismatch.too_few_levels(most_levels)
+  last_resort else fail Mismatch.too_few_levels(most_levels)
 }
 
 fn deepest_reading(dive: Dive) -> Pressure? {

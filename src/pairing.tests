@@ -110,3 +110,36 @@ test "a dive that can't be paired has a reason" {
     expect pair(rejected, stations, reach, method) fails e and e == reason
   }
 }
+
+const by_theta = Method { ..method, matching: :theta(250) }
+
+// A station that has the dive's own water.
+fn twin(name: Str, fix: Fix) -> Station { Station { name, fix, profile: dive().profile } }
+
+test "by theta, the nearest station that gives a salinity offset beats any that doesn't" {
+  stations = [station("colder", at(179.9)), twin("far", at(179.3)), twin("twin", at(179.5))]
+  pairing = pair(dive(), stations, reach, by_theta)
+  expect (pairing.station, pairing.temperature.offset, pairing.salinity.offset) == ("twin", 0, 0)
+  expect pair(dive(), stations, reach, method).station == "colder"
+}
+
+test "by theta, temperature alone will do, and salinity doesn't fall back on pressures" {
+  stations = [
+    station("far", at(179.3)),
+    station("late", at(179.5, 9h)),
+    station("soon", at(179.5, 2h)),
+    station("shallow", at(179.9), [950, 1050]),
+    twin("out of reach", at(170)),
+  ]
+  pairing = pair(dive(), stations, reach, by_theta)
+  expect (pairing.station, pairing.temperature.offset) == ("soon", 0.1)
+  expect pairing.salinity == Comparison { matches: [], offset: none }
+}
+
+test "by theta, a rejection counts the matched levels" {
+  var deeper = station("a", at(180), [1150, 1250])
+  deeper.profile.temperature =
+    Series.of([Sample { pressure: 1150, value: 4.2 }, Sample { pressure: 1250, value: 4 }])
+  expect pair(dive([1000, 1050]), [deeper], reach, by_theta) fails :too_few_levels(2)
+  expect pair(dive([1000, 1050]), [deeper], reach, method) fails :too_few_levels(0)
+}
