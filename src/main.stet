@@ -6,29 +6,43 @@ import io
 import settings
 import system
 import ./archive { Archive }
-import ./compare { Gap, LevelCount, Method, Step }
+import ./compare { Gap, LevelCount, Matching, Method, Step }
 import ./place { Fix, Region, Separation }
 import ./report
 import ./series { Pressure }
 import ./stations { Station }
 import ./survey { Cruise }
+import ./theta
 
 // Finds the Argo probes that measured near a ship's stations, and reports their deep offsets.
 data Options {
-  stations: cli.File,          // the ship's measurements, as CSV
-  archive: cli.Setting?,       // an Argo archive, in place of https://data-argo.ifremer.fr
-  km: Kilometres = 100,        // how far from a station a profile may be
-  days: Days = 10,             // how long before or after a station a profile may be
-  deep: Pressure = 1000,       // where deep water starts, in dbar
-  step: Step = 10,             // the spacing of the common levels, in dbar
-  max_gap: Gap = 100,          // the widest gap to interpolate across, in dbar
-  min_levels: LevelCount = 5,  // the fewest common levels that give an offset
+  stations: cli.File,             // the ship's measurements, as CSV
+  archive: cli.Setting?,          // an Argo archive, in place of https://data-argo.ifremer.fr
+  km: Kilometres = 100,           // how far from a station a profile may be
+  days: Days = 10,                // how long before or after a station a profile may be
+  deep: Pressure = 1000,          // where deep water starts, in dbar
+  step: Step = 10,                // the spacing of the common levels, in dbar
+  max_gap: Gap = 100,             // the widest gap to interpolate across, in dbar
+  min_levels: LevelCount = 5,     // the fewest common levels that give an offset
+  match_by: MatchBy = :pressure,  // what to match salinity by; theta is potential temperature
+  max_shift: Gap?,                // how far apart a match by theta may be; 250 dbar by default
+} where max_shift is none or match_by == :theta, "--max-shift needs --match theta"
+
+Options is cli.Cli {
+  stations as "STATIONS", archive as "--archive URL", match_by as "--match"
 }
 
-Options is cli.Cli { stations as "STATIONS", archive as "--archive URL" }
+type MatchBy = pressure | theta
 
 type Kilometres = F64 where it >= 0
 type Days = Decimal(2) where it >= 0
+
+fn Options.matching(self) -> Matching {
+  match @match_by {
+    :pressure => :pressure
+    :theta => :theta(@max_shift else 250)
+  }
+}
 
 table Trouble | exit_code: u8 {
   incomplete  | 1
@@ -98,7 +112,14 @@ fn run(options: Options) {
   cruise = Cruise {
     stations: read_stations(options.stations),
     reach: Separation { km, time: 24h / 100 * days.units },
-    method: Method { deep, step, max_gap, min_levels },
+    method: Method { deep, step, max_gap, min_levels, matching: options.matching() },
+  }
+
+  if options.match_by == :theta
+      and not cruise.stations.any(station => theta.has_any(station.profile)) {
+    fail bad_input(
+      "--match theta needs a station with a good temperature and salinity at one pressure"
+    )
   }
 
   source = open_archive(options.archive)

@@ -11,10 +11,12 @@ shared type FakeArchive {
   last_ending: Text = "\n",
   files: Map<Text, List<u8>> = Map(),
   redirects: Map<Text, Text> = Map(),
+  calls: Int = 0,
 }
 
 FakeArchive is Peers {
   fn respond(edit self, request: PeerRequest) -> FakeResponse {
+    @calls += 1
     match request.route {
       ["GET", "ar_index_global_prof.txt"] => FakeResponse {
         body: "# Title\n{index.header}\n{@lines.join("\n")}{@last_ending}",
@@ -385,5 +387,63 @@ test "a preliminary profile counts, in an incomplete report, if its review's pat
     outcome = floats()
     expect warnings(outcome) == (1, incomplete_at_line_5)
     expect outcome.stdout.contains("aoml/R5900001_001.nc  preliminary")
+  })
+}
+
+test "options that can't match by theta are refused before the archive is called" {
+  header = "station,time,latitude,longitude,pressure"
+  cast = "A,2024-03-01T00:00Z,-30,179.9"
+  whole = "{header},temperature,salinity\n{cast},1000,4,34.5\n"
+  no_temperature = "{header},salinity\n{cast},1000,34.5\n"
+  never_both =
+    "{header},temperature,salinity,temperature_flag\n{cast},1000,4,34.5,4\n{cast},1020,3.9,,2\n"
+  cases: [(Text, Text, Text)] = [
+    ("--match density", whole, "--match"),
+    ("--match theta --max-shift -1", whole, "--max-shift"),
+    ("--max-shift 250", whole, "--max-shift"),
+    ("--match pressure --max-shift 100", whole, "--max-shift"),
+    ("--match theta", no_temperature, "--match"),
+    ("--match theta", never_both, "--match"),
+  ]
+  with_tool(() => {
+    for (options, text, culprit) in cases {
+      write_file("ship.csv", text)
+      outcome = floats(options)
+      expect (outcome.exit_code, outcome.stdout) == (2, "") and outcome.stderr.contains(culprit)
+    }
+
+    expect Peers.calls == 0
+  })
+}
+
+test "one station with both quantities at one pressure will do for theta, however shallow" {
+  with_tool(() => {
+    write_file(
+      "ship.csv",
+      """
+        station,time,latitude,longitude,pressure,temperature,salinity
+        A,2024-03-05,-30,179.9,1000,,34.3
+        B,2024-03-05,-30,179.9,5,20,
+        B,2024-03-05,-30,179.9,5,,35
+        """,
+    )
+    outcome = floats("--match theta")
+    expect outcome.exit_code == 0 and outcome.stdout.contains("and paired 0.")
+  })
+}
+
+test "matching by pressure is the default" {
+  with_tool(() => {
+    expect floats("--match pressure") == CommandResult { stdout: whole_report }
+  })
+}
+
+test "the summary tells of theta before any warning" {
+  with_station_a(() => {
+    Peers.lines.push(damaged_line())
+    limit = each("0", "40.5", "9999999")
+    matched = "Matched salinity by potential temperature, within {limit} dbar."
+    expect warnings(floats("--match theta --max-shift {limit}"))
+      == (0, "{matched}\n{passed_over_line_5}")
   })
 }

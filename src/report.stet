@@ -31,6 +31,10 @@ fn summary(results: Survey, cruise: Cruise) -> Text {
   var text = "Found {profiles} within {reach} of {stations}, and paired {paired}.\n"
   text += "Compared every {dbar(method.step)} from {dbar(method.deep)} down, "
   text += "across gaps of at most {dbar(method.max_gap)}.\n"
+  if method.matching is :theta(max_shift) {
+    text += "Matched salinity by potential temperature, within {dbar(max_shift)}.\n"
+  }
+
   if results.passed_over.first() is some(first) {
     lines = results.passed_over.size.with_noun("damaged line", "damaged lines")
     text += "Passed over {lines} of the index, dated outside the search, "

@@ -13,6 +13,11 @@ fn water_at(profile: Profile, pressure: Pressure, max_gap: Gap) -> Water? {
   Water { pressure, theta: seawater.theta(salinity, temperature, pressure), salinity }
 }
 
+// Whether both quantities were measured at some pressure, however shallow.
+pub fn has_any(ship: Profile) -> Bool {
+  ship.salinity.readings.any(reading => water_at(ship, reading.pressure, max_gap: 0) is not none)
+}
+
 // Returns the water at each pressure, from `deep` down, where both quantities were measured.
 fn points_of(ship: Profile, deep: Pressure) -> List<Water> {
   ship.salinity.readings.filter_map(reading => {
