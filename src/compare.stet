@@ -100,15 +100,15 @@ pub fn matches(ship: Series, probe: Series, method: Method) -> List<Match> {
 }
 
 // The median, which a few wild levels or one odd profile can't drag away.
-pub fn typical(offsets: [Offset]) -> Offset? {
-  claim (result is none) == offsets.is_empty()
+pub fn typical(amounts: [Amount]) -> Amount? {
+  claim (result is none) == amounts.is_empty()
   claim if result is some(middle) {
-    2 * offsets.count(offset => offset < middle) <= offsets.size
-      and 2 * offsets.count(offset => offset > middle) <= offsets.size
+    2 * amounts.count(amount => amount < middle) <= amounts.size
+      and 2 * amounts.count(amount => amount > middle) <= amounts.size
   }
 
-  if offsets.is_empty() { return none }
-  sorted = offsets.sorted()
+  if amounts.is_empty() { return none }
+  sorted = amounts.sorted()
   (sorted[(sorted.size - 1) / 2] + sorted[sorted.size / 2]).div(2, :half_even)
 }
 
@@ -125,6 +125,21 @@ pub fn Comparison.of(take levels: List<Match>, min_levels: LevelCount) -> Compar
 
   if levels.size < min_levels { return Comparison { matches: levels, offset: none } }
   Comparison { offset: typical(levels.map(found => found.offset())), matches: levels }
+}
+
+// How far the levels' differences typically are from the offset.
+pub fn Comparison.spread(self) -> Amount? {
+  offset = try @offset
+  typical(@matches.map(found => (found.offset() - offset).abs()))
+}
+
+// How much deeper the probe typically met the water than the ship did, in whole dbar.
+pub fn Comparison.shift(self) -> Int? {
+  if @offset is none { return none }
+
+  // With four decimal places the median is exact, so it's only rounded once.
+  shifts = @matches.map(found => Amount.units(100 * (found.level - found.ship_pressure).units))
+  typical(shifts).map(shift => shift.to_int(:half_even))
 }
 
 // Compares at matching pressures.

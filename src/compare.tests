@@ -50,3 +50,24 @@ test "impossible numbers aren't values" {
   expect each(Quantity.all).value_of(number) is none
   expect pressure_of(number) is none
 }
+
+// Each level has the probe's offset, and how much deeper it was than the ship's water.
+fn comparison_of(levels: [(Value, Decibars)], min_levels: LevelCount = 1) -> Comparison {
+  found = levels.map(((offset, shift)) => {
+    Match { level: 2000, ship_pressure: 2000 - shift, ship: 0, probe: offset }
+  })
+
+  Comparison.of(found, min_levels)
+}
+
+test "spread and shift are medians, and need an offset" {
+  levels: [(Value, Decibars)] = [(0.01, -40), (0.02, -43), (0.05, 900)]
+  expect (comparison_of(levels).spread(), comparison_of(levels).shift()) == (0.01, -40)
+  expect (comparison_of(levels, 4).spread(), comparison_of(levels, 4).shift()) == (none, none)
+}
+
+test "a shift is rounded once, with halves to even" {
+  expect comparison_of([(0, 2), (0, 3)]).shift() == 2
+  expect comparison_of([(0, -3), (0, -4)]).shift() == -4
+  expect comparison_of([(0, 1.49), (0, 1.5)]).shift() == 1
+}

@@ -447,3 +447,151 @@ test "the summary tells of theta before any warning" {
       == (0, "{matched}\n{passed_over_line_5}")
   })
 }
+
+// A pressure, a temperature and a salinity.
+type Reading = (F64, F64, F64)
+
+// Made-up water that gets colder and saltier with depth, after it's been lifted by `heave` dbar.
+fn layers(top: Int, step: Int, heave: Int = 0, drift: F64 = 0) -> List<Reading> {
+  List.filled_by((2000 - top) / step + 1, at => {
+    pressure = top + at * step
+    (F64(pressure), 7 - F64(pressure + heave) / 500, 34.2 + F64(pressure + heave) / 5000 + drift)
+  })
+}
+
+// `flags` gives the temperature's and the salinity's, at a pressure.
+fn cast_rows(name: Str, longitude: F64, readings: [Reading], flags: fn(F64) -> Text) -> Text {
+  readings
+    .map(((p, t, s)) => "{name},2024-03-01T00:00Z,-30,{longitude},{p},{t},{s},{flags(p)}\n")
+    .join("")
+}
+
+fn write_ship(rows: Str) {
+  columns = "pressure,temperature,salinity,temperature_flag,salinity_flag"
+  write_file("ship.csv", "station,time,latitude,longitude,{columns}\n{rows}")
+}
+
+fn publish_near_a(cycle: u32, readings: [Reading], temperature_flag: Str = "1") {
+  var dive = argo_samples.dive(5_900_001, cycle, "R")
+  dive["JULD"] = :doubles([27_088])
+  dive["LONGITUDE"] = :doubles([-179.9])
+  dive["PRES"] = :floats(readings.map(reading => reading.0))
+  dive["TEMP"] = :floats(readings.map(reading => reading.1))
+  dive["PSAL"] = :floats(readings.map(reading => reading.2))
+  for name in ["PRES_QC", "PSAL_QC"] { dive[name] = :chars("1".repeat(readings.size)) }
+  dive["TEMP_QC"] = :chars(temperature_flag.repeat(readings.size))
+  name = "R5900001_{cycle.zero_pad(3)}.nc"
+  Peers.files[name] = netcdf_writer.encode(dive)
+  Peers.lines.push_unique(line_near_a(name))
+}
+
+// The ship has only station A, and the archive one sound profile, in water that's been lifted.
+fn with_heave(scene: fn()) {
+  with_station_a(() => {
+    write_ship(cast_rows("A", 179.9, layers(1000, 20), _ => "1,1"))
+    publish_near_a(1, layers(1000, 50, heave: 45))
+    scene()
+  })
+}
+
+// Returns the first pairing's station, and its columns from temperature on.
+fn first_pairing(options: Str) -> Text {
+  outcome = floats(options)
+  expect outcome.exit_code == 0
+  row = outcome.stdout.lines().first_where(line => line.contains(" raw ")) else return "none"
+  cells = row.words().list()
+  "{cells[3]} {cells[6..].join(" ")}"
+}
+
+test "heave looks like a salinity offset by pressure, but not by theta" {
+  with_heave(() => {
+    expect first_pairing("") == "A -0.0900 101 +0.0090 101"
+    expect first_pairing("--match theta") == "A -0.0900 101 +0.0004 96 0.0000 -43"
+    expect floats("--match theta").stdout
+      .contains("\n5900001      -0.0900         1   +0.0004         1      -\n")
+  })
+}
+
+test "by theta, the report has a spread and a shift for each pairing, and a range for a probe" {
+  with_heave(() => {
+    write_ship(cast_rows("A", 179.9, layers(each(1000, 800), 20), _ => "1,1"))
+    publish_near_a(2, layers(1000, 50, heave: -45, drift: 0.02))
+    stdout = """
+      Found 2 profiles within 100 km and 10 days of 1 station, and paired 2.
+      Compared every 10 dbar from 1000 dbar down, across gaps of at most 100 dbar.
+      Matched salinity by potential temperature, within 250 dbar.
+
+      Typical offsets, probe minus ship (°C, and practical salinity)
+      probe    temperature  profiles  salinity  profiles   range
+      5900001       0.0000         2   +0.0100         2  0.0192
+
+      Pairings
+      file                  edition      values  station    km  days  temperature  levels  salinity  levels  spread  shift
+      aoml/R5900001_001.nc  preliminary  raw     A        19.3   0.0      -0.0900     101   +0.0004      96  0.0000    -43
+      aoml/R5900001_002.nc  preliminary  raw     A        19.3   0.0      +0.0900     101   +0.0196      96  0.0000    +43
+
+      Rejected
+      none
+
+      """
+    expect floats("--match theta") == CommandResult { stdout }
+  })
+}
+
+test "a profile whose water has moved too far is paired for temperature alone" {
+  with_heave(() => {
+    expect first_pairing("--match theta --max-shift 40") == "A -0.0900 101 - 0 - -"
+  })
+}
+
+test "water that hasn't moved has a shift of 0, with no sign" {
+  with_heave(() => {
+    publish_near_a(1, layers(1000, 20))
+    expect first_pairing("--match theta") == "A 0.0000 101 0.0000 101 0.0000 0"
+  })
+}
+
+test "the ship's flagged temperatures leave a gap in its θ" {
+  with_heave(() => {
+    (last, expected) = each(
+      (1480.0, "A -0.0900 101 +0.0004 96 0.0000 -43"),
+      (1500.0, "A -0.0900 90 +0.0004 84 0.0000 -43"),
+    )
+    flagged =
+      cast_rows("A", 179.9, layers(1000, 20), p => if 1420 <= p <= last { "4,1" } else { "1,1" })
+    write_ship(flagged)
+    expect first_pairing("--match theta") == expected
+  })
+}
+
+test "a profile whose temperatures are all flagged has no θ" {
+  with_heave(() => {
+    publish_near_a(1, layers(1000, 50, heave: 45), temperature_flag: "4")
+    expect floats("--match theta").stdout
+      .contains("it shares at most 0 deep levels with a nearby station, and needs 5")
+  })
+}
+
+test "by theta, a further station is chosen for its salinity" {
+  with_heave(() => {
+    readings = layers(1000, 20)
+    write_ship(
+      cast_rows("A", 179.9, readings, _ => "1,4") + cast_rows("B", 179.5, readings, _ => "1,1")
+    )
+    expect first_pairing("--match theta") == "B -0.0900 101 +0.0004 96 0.0000 -43"
+    expect first_pairing("--match pressure") == "A -0.0900 101 - 0"
+  })
+}
+
+test "where water gets warmer with depth, each level has the nearest match" {
+  with_heave(() => {
+    write_ship(cast_rows("A", 179.9, [(1000, 3, 34.5), (1100, 2, 34.6), (1200, 3, 34.7)], _ => ","))
+    options = "--match theta --min-levels 1"
+    publish_near_a(1, [(1020, 2.5, 34.6)])
+    expect first_pairing(options) == "A -0.3000 1 +0.0502 1 0.0000 -30"
+    publish_near_a(1, [(1140, 2.5, 34.6)])
+    expect first_pairing(options) == "A +0.1000 1 -0.0501 1 0.0000 -10"
+    publish_near_a(1, [(1020, 2.5, 34.6), (1140, 2.5, 34.6)])
+    expect first_pairing(options) == "A -0.1000 2 0.0000 2 0.0502 -20"
+  })
+}

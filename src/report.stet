@@ -1,9 +1,9 @@
 // Writes a survey as text: each probe's offset, then the pairings, then what was rejected.
 import unicode
-import ./compare { Offset, Quantity }
+import ./compare { Matching, Offset, Quantity }
 import ./index { Entry }
 import ./pairing { Mismatch }
-import ./series { Decibars }
+import ./series { Amount, Decibars }
 import ./survey { Cruise, Survey }
 
 pub fn write(results: Survey, cruise: Cruise) -> Text {
@@ -13,8 +13,8 @@ pub fn write(results: Survey, cruise: Cruise) -> Text {
 
   [
     summary(results, cruise),
-    offsets_table(results),
-    pairings_table(results),
+    offsets_table(results, cruise.method.matching),
+    pairings_table(results, cruise.method.matching),
     rejections_table(results, cruise),
   ].join("\n")
 }
@@ -63,7 +63,7 @@ pub fn shortfall(results: Survey) -> Text? {
   if parts.is_empty() { none } else { parts.join(", and ") }
 }
 
-fn offsets_table(results: Survey) -> Text {
+fn offsets_table(results: Survey, matching: Matching) -> Text {
   proved require results.has_each_profile_once()
 
   rows = results.probes().map(probe => {
@@ -73,14 +73,16 @@ fn offsets_table(results: Survey) -> Text {
       row += [signed(typical.offset), "{typical.profiles}"]
     }
 
+    if matching is :theta(_) { row.push(unsigned(results.range(probe, :salinity))) }
     row
   })
 
-  headings: List<Text> = ["probe", "temperature", "profiles", "salinity", "profiles"]
+  var headings: List<Text> = ["probe", "temperature", "profiles", "salinity", "profiles"]
+  if matching is :theta(_) { headings.push("range") }
   section("Typical offsets, probe minus ship (°C, and practical salinity)", headings, 1, rows)
 }
 
-fn pairings_table(results: Survey) -> Text {
+fn pairings_table(results: Survey, matching: Matching) -> Text {
   rows = results.outcomes.sorted_by(outcome => outcome.entry.id).filter_map(outcome => {
     :paired(paired) = outcome.verdict else return none
     var row: List<Text> = [
@@ -95,11 +97,16 @@ fn pairings_table(results: Survey) -> Text {
       row += [signed(paired.of(quantity).offset), "{paired.of(quantity).matches.size}"]
     }
 
+    if matching is :theta(_) {
+      row += [unsigned(paired.salinity.spread()), signed_whole(paired.salinity.shift())]
+    }
+
     row
   })
 
   headings: List<Text> = ["file", "edition", "values", "station", "km", "days"]
-  by_quantity: List<Text> = ["temperature", "levels", "salinity", "levels"]
+  var by_quantity: List<Text> = ["temperature", "levels", "salinity", "levels"]
+  if matching is :theta(_) { by_quantity += ["spread", "shift"] }
   section("Pairings", headings + by_quantity, 4, rows)
 }
 
@@ -153,6 +160,15 @@ fn section(title: Str, headings: [Text], word_columns: Size, rows: [List<Text>])
 fn signed(offset: Offset?) -> Text {
   amount = offset else return "-"
   if amount > 0 { "+{amount}" } else { "{amount}" }
+}
+
+fn signed_whole(shift: Int?) -> Text {
+  number = shift else return "-"
+  if number > 0 { "+{number}" } else { "{number}" }
+}
+
+fn unsigned(distance: Amount?) -> Text {
+  if distance is some(amount) { "{amount}" } else { "-" }
 }
 
 fn dbar(pressure: Decibars) -> Text { "{pressure.text().without_trailing_zeros()} dbar" }

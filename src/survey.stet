@@ -7,6 +7,7 @@ import ./index { Entry }
 import ./pairing { Mismatch, Pairing }
 import ./place { Separation }
 import ./search
+import ./series { Amount }
 import ./stations { Station }
 
 // The archives are shared by everyone, so this is modest.
@@ -206,4 +207,11 @@ pub fn Survey.typical(self, probe: u32, quantity: Quantity) -> Typical {
 
   offsets = @offsets(probe, quantity)
   Typical { offset: compare.typical(offsets), profiles: offsets.size }
+}
+
+// A probe's highest offset minus its lowest, if it has two.
+pub fn Survey.range(self, probe: u32, quantity: Quantity) -> Amount? {
+  offsets = @offsets(probe, quantity)
+  if offsets.size < 2 { return none }
+  (try offsets.max()) - (try offsets.min())
 }
