@@ -75,7 +75,7 @@ def send(call, body, headers=()):
     call.wfile.write(body)
 
 
-def run(ship, files):
+def run(ship, files, options=(), ship_header=SHIP_HEADER):
     """Runs the program against an archive of these files. Each is bytes, or a function that answers the call."""
 
     class Archive(http.server.BaseHTTPRequestHandler):
@@ -92,11 +92,11 @@ def run(ship, files):
             pass
 
     with open("ship.csv", "w") as out:
-        out.write(SHIP_HEADER + ship)
+        out.write(ship_header + ship)
     with http.server.ThreadingHTTPServer(("127.0.0.1", 0), Archive) as server:
         threading.Thread(target=server.serve_forever, daemon=True).start()
         command = [os.environ["PROGRAM"], "ship.csv", "--archive", f"http://127.0.0.1:{server.server_port}"]
-        result = subprocess.run(command, capture_output=True, text=True, timeout=120)
+        result = subprocess.run([*command, *options], capture_output=True, text=True, timeout=120)
         server.shutdown()
     return result
 
