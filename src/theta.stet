@@ -55,8 +55,11 @@ fn find_at(points: [Water], at: Size, theta: Amount, max_gap: Gap) -> Water? {
 // Water can get warmer with depth, so a θ may be in several places. This returns the nearest to the
 // probe's water, or the shallower of two.
 fn nearest(points: [Water], water: Water, max_gap: Gap, max_shift: Gap) -> Water? {
+  // A cast has thousands of points, so only those in range are tried, and the one above them.
+  first = points.partition_point(point => water.pressure - point.pressure > max_shift)
+  end = points.partition_point(point => point.pressure - water.pressure <= max_shift)
   var places = List<Water>()
-  for at in 0..points.size {
+  for at in max(first - 1, 0)..end {
     if find_at(points, at, water.theta, max_gap) is some(place) { places.push(place) }
   }
 

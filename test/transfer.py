@@ -35,12 +35,13 @@ ship = "".join(
     for station in range(150)
     for pressure in range(0, 6000, 2)
 )
-pieces = [INDEX_HEADER]
+pieces, near = [INDEX_HEADER], []
 for probe in range(5900000, 5917500):
     pieces.append("".join(index_line(path_of("D", probe, cycle), -20.125, 2000 + cycle % 25) for cycle in range(200)))
 for probe in range(6900000, 6900500):
     longitude = (150 + probe % 75 + 180) % 360 - 180
     pieces.append(index_line(path_of("R", probe, 1), longitude))
+    near.append((f"/dac/{path_of('R', probe, 1)}", probe, longitude))
     files[f"/dac/{path_of('R', probe, 1)}"] = fake_argo.profile_file(probe, 1, "R", longitude, levels)
 files[INDEX] = "".join(pieces).encode()
 
@@ -51,7 +52,16 @@ assert result.returncode == 0, result.stderr
 expected = [[str(probe), "+0.0100", "1", "-0.0200", "1"] for probe in range(6900000, 6900500)]
 assert fake_argo.tables(result.stdout)[0] == expected
 
-# The same, with an impossible longitude on every line that's far away. One in 25 of those is from the cruise's week.
+# The same by theta, at every dbar, with probes that meet the ship's own water all the way down.
+layers = [(pressure, 4, 34.5, "111") for pressure in range(0, 6000, 2)]
+by_theta = {path: fake_argo.profile_file(probe, 1, "R", longitude, layers) for path, probe, longitude in near}
+start = time.monotonic()
+result = fake_argo.run(ship, {**files, **by_theta}, ["--match", "theta", "--step", "1"])
+print(f"by theta, it took {time.monotonic() - start:.1f} s")
+assert result.returncode == 0, result.stderr
+assert [row[6:] for row in fake_argo.tables(result.stdout)[1]] == [["0.0000", "4999", "0.0000", "4999", "0.0000", "0"]] * 500
+
+# The long cruise, with an impossible longitude on every line that's far away. One in 25 of those is from the cruise's week.
 files[INDEX] = files[INDEX].replace(b"-20.125", b"1799.00")
 start = time.monotonic()
 result = fake_argo.run(ship, files)
