@@ -48,6 +48,22 @@ pub spec fn Method.is_level(self, level: Pressure) -> Bool {
   level >= @deep and (level.units - @deep.units) % @step.units == 0
 }
 
+// Returns the common levels from the top down, as far as `bottom`.
+pub fn Method.levels_to(self, bottom: Pressure) -> List<Pressure> {
+  claim every level in result { @is_level(level) }
+  claim every level: Pressure {
+    if @is_level(level) and level <= bottom { result.has(level) }
+  }
+
+  claim every lower in 0..result.size {
+    every upper in 0..lower { result[upper] < result[lower] }
+  }
+
+  var levels = List<Pressure>()
+  for units in @deep.units..=bottom.units by @step.units { levels.push(Decibars.units(units)) }
+  levels
+}
+
 // The probe's value at a common level, and the ship's that it's compared with, at `ship_pressure`.
 pub data Match { level: Pressure, ship_pressure: Pressure, ship: Value, probe: Value }
 
@@ -89,8 +105,7 @@ pub fn matches(ship: Series, probe: Series, method: Method) -> List<Match> {
 
   var found = List<Match>()
   bottom = probe.readings.last() else return found
-  for units in method.deep.units..=bottom.pressure.units by method.step.units {
-    level: Pressure = Decibars.units(units)
+  for level in method.levels_to(bottom.pressure) {
     ship_value = ship.value_at(level, method.max_gap) else continue
     probe_value = probe.value_at(level, method.max_gap) else continue
     found.push(Match { level, ship_pressure: level, ship: ship_value, probe: probe_value })

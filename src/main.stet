@@ -104,6 +104,9 @@ fn run(options: Options) {
     }
   }
 
+  // The archive isn't searched for theta unless some station has a θ.
+  claim before Archive.search(_, _) { options.match_by == :pressure or theta.has_any returned true }
+
   claim before report.write(results, _) {
     any Archive.search(_, _) returned found { results.accounts_for(found) }
   }

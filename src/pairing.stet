@@ -197,6 +197,20 @@ pub fn pair(dive: Dive, stations: [Station], reach: Separation, method: Method) 
       shared_levels(dive, stations[found.at], method) <= most_levels
     }
 
+    invariant every found in nearby[..tried] {
+      not will_do(dive, stations[found.at], reach, method)
+        or is_last_resort(dive, stations[found.at], method)
+    }
+
+    invariant if last_resort is some(kept) {
+      any at in 0..tried {
+        kept.is_of(dive, stations[nearby[at].at], method)
+          and kept.temperature.offset is not none
+          and will_do(dive, stations[nearby[at].at], reach, method)
+          and every found in nearby[..at] { not will_do(dive, stations[found.at], reach, method) }
+      }
+    }
+
     pairing = compare_with(dive, stations[candidate.at], candidate.separation, method)
     for quantity in Quantity.all {
       most_levels = max(most_levels, pairing.of(quantity).matches.size)

@@ -211,6 +211,13 @@ pub fn Survey.typical(self, probe: u32, quantity: Quantity) -> Typical {
 
 // A probe's highest offset minus its lowest, if it has two.
 pub fn Survey.range(self, probe: u32, quantity: Quantity) -> Amount? {
+  spec own = @offsets(probe, quantity)
+  claim (result is none) == (own.size < 2)
+  claim if result is some(widest) {
+    own.any(high => own.any(low => high - low == widest))
+      and own.all(high => own.all(low => high - low <= widest))
+  }
+
   offsets = @offsets(probe, quantity)
   if offsets.size < 2 { return none }
   (try offsets.max()) - (try offsets.min())
