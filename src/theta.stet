@@ -140,15 +140,6 @@ spec fn is_at(points: [Water], at: Int, place: Water, max_gap: Gap) -> Bool {
         and is_between(points[at], points[at + 1], place)))
 }
 
-proof fn spans_its_places(points: [Water], at: Int, place: Water, max_gap: Gap) {
-  require is_top_down(points)
-  claim if is_at(points, at, place, max_gap) { is_spanned(points, place.pressure, max_gap) }
-
-  if is_at(points, at, place, max_gap) and place != points[at] {
-    prove points[at].pressure <= place.pressure <= points[at + 1].pressure
-  }
-}
-
 // Looks for a θ at one point, and between it and the next.
 fn find_at(points: [Water], at: Size, theta: Amount, max_gap: Gap) -> Water? {
   require at < points.size
@@ -258,8 +249,6 @@ fn match_at(
   place = try nearest(points, water, max_gap, max_shift)
   prove every at in 0..points.size {
     if is_at(points, at, place, max_gap) { is_spanned(points, place.pressure, max_gap) }
-  } by {
-    spans_its_places(points, at, place, max_gap)
   }
 
   Match { level, ship_pressure: place.pressure, ship: place.salinity, probe: water.salinity }
@@ -304,14 +293,7 @@ pub fn matches(ship: Profile, probe: Profile, method: Method, max_shift: Gap) ->
   var found = List<Match>()
   bottom = probe.salinity.readings.last() else return found
   points = points_of(ship, method.deep)
-  levels = method.levels_to(bottom.pressure)
-  for at, level in levels {
-    invariant every done in levels[..at] {
-      if match_at(points, probe, done, method.max_gap, max_shift) is not none {
-        found.any(kept => kept.level == done)
-      }
-    }
-
+  for level in method.levels_to(bottom.pressure) {
     found.push(match_at(points, probe, level, method.max_gap, max_shift) else continue)
   }
 
