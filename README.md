@@ -1,6 +1,6 @@
 # Floats Near the Ship
 
-`floats` finds the Argo probes that measured near a research ship's stations, and downloads the best edition of each of their profiles. It compares them with the ship's at matching depths, and reports each probe's typical offset in deep water, with the pairings and the reasons that others were rejected.
+`floats` finds the Argo probes that measured near a research ship's stations, and downloads the best edition of each of their profiles. It compares them with the ship's at matching depths, or for salinity at matching potential temperature if you ask, and reports each probe's typical offset in deep water, with the pairings and the reasons that others were rejected.
 
 ## Running it
 Build it with `stet release -o out/floats`, and keep the whole of out/ together. Put the ship's measurements in ship.csv, with a row for each depth at each station:
@@ -39,6 +39,8 @@ Each run reads the archive's whole index, which is about 300 MB, and saves nothi
 | `--deep`, `--step` | 1000, 10 | The first common level, and the spacing of those below it, in dbar |
 | `--max-gap` | 100 | The widest gap between good readings to interpolate across, in dbar. Bottle data may need more |
 | `--min-levels` | 5 | The fewest common levels that give an offset |
+| `--match` | `pressure` | What salinity is matched by: `pressure`, or `theta` for potential temperature |
+| `--max-shift` | 250 | With `--match theta`, how far in dbar a match may be from the probe's level |
 
 It exits with 0 if the report is complete, even if it found nothing. It exits with 1 if the report is marked INCOMPLETE, because a profile or a line of the index couldn't be fetched or read, with 2 for bad options or stations, and with 3 if it couldn't get the index or write the report. A file that's named as reviewed, but whose own mode is R or A, is one that couldn't be read, and its preliminary edition doesn't count in its place.
 
@@ -52,6 +54,36 @@ There are two limits on choosing among a profile's files:
 - If its review is in another folder, and that path in the index can't be read, the preliminary profile still counts. The report is then INCOMPLETE.
 - A later copy that's far away doesn't cancel a nearby one. So a profile whose position was since corrected in another folder can still count, with no warning.
 
+### Matching salinity by potential temperature
+The ocean lifts and sinks its layers between two casts, so equal pressures hold different water, and a sound probe can look off in salinity. Each layer keeps its potential temperature (θ). So use `--match theta` to judge a probe's salinity where θ changes steadily with depth, above all if the temperature offsets hint at such heave. It needs good temperatures from both the ship and the probe, and is refused if no station has a good temperature and salinity at one pressure.
+
+In this made-up example, the first profile is sound, but its water was lifted by 45 dbar, so by pressure it's off by +0.0090. The second has drifted by 0.02. `out/floats ship.csv --match theta` prints:
+
+    Found 2 profiles within 100 km and 10 days of 1 station, and paired 2.
+    Compared every 10 dbar from 1000 dbar down, across gaps of at most 100 dbar.
+    Matched salinity by potential temperature, within 250 dbar.
+
+    Typical offsets, probe minus ship (°C, and practical salinity)
+    probe    temperature  profiles  salinity  profiles   range
+    5900001       0.0000         2   +0.0100         2  0.0192
+
+    Pairings
+    file                  edition      values  station    km  days  temperature  levels  salinity  levels  spread  shift
+    aoml/R5900001_001.nc  preliminary  raw     A        19.3   0.0      -0.0900     101   +0.0004      96  0.0000    -43
+    aoml/R5900001_002.nc  preliminary  raw     A        19.3   0.0      +0.0900     101   +0.0196      96  0.0000    +43
+
+    Rejected
+    none
+
+Each of the probe's levels is matched with the nearest place, from `--deep` down, where the ship met the same θ, if that's within `--max-shift`. Temperature is still compared at matching pressures. A profile is paired with the nearest station that gives a salinity offset, or else the nearest that gives a temperature offset. Three more columns help tell drift from noise:
+- `spread` is the median distance of the levels' salinity differences from the pairing's offset.
+- `shift` is the median of the probe's pressure minus the match's, in dbar, so it's negative if the probe met the water higher up.
+- `range` is the probe's highest salinity offset minus its lowest, if it has two.
+
+**It's weak where θ hardly changes with depth,** as in the abyss or in polar seas. There, a small error in temperature moves a match a long way, or leaves the level with none. Distrust an offset that has few levels, a large spread, or a shift near `--max-shift`.
+
+A profile that gets no salinity offset is tried against every station in reach. That's slow if there are very many: 500 such profiles and 150 full casts at one place take about 35 seconds.
+
 ### The ship's file
 - `station`, `time`, `latitude` and `longitude` are required, and have to be the same on all of a station's rows, so give each cast its own name. A time is ISO 8601, and is UTC unless it has an offset. Longitudes run east, from -180 to 360.
 - Give either `pressure` in dbar or `depth` in metres, and one or both of `temperature` (in situ, °C, ITS-90) and `salinity` (practical). A missing number is blank, NaN or -999.
@@ -64,18 +96,22 @@ Proved, for every input, each with the place where its proof stops:
 - **The date line.** A longitude such as 190 gives the same place as -170, if it has at most nine decimal places. Turning the globe changes no distance, so the date line is like any other meridian. This starts from the number, and not its text.
 - **Editions.** A preliminary edition never gets an outcome if any line of the index names its review, near or far, whole or damaged. Otherwise it's used only if asking for the review gave a 404, beside it and each of its copies. It's only called replaced if its review is in the index or was read. A file that's named as reviewed is paired only if its own mode is D, as the NetCDF reader gives it. Reading a file's name from a line, and finding the copies, are only tested.
 - **Once each.** Every profile that's found gets exactly one outcome, which is the verdict on the download for that profile. A probe's offset is a median of its own pairings' offsets, and its count is the number of those. No two of them are editions or copies of one profile.
-- **Pairing.** A profile whose file is read is paired exactly if it has a position, and a station in reach shares enough levels with it. That station is the nearest such, to the metre, then the closest in time, then the first. Otherwise the reason for rejecting it is true.
+- **Pairing.** A profile whose file is read is paired exactly if it has a position, and a station in reach shares enough levels with it. That station is the nearest such, to the metre, then the closest in time, then the first. With theta, those that give a salinity offset come before all that don't, and both offsets are from the one station. Otherwise the reason for rejecting it is true.
 - **A probe's flags.** Every reading that's used is flagged 1 or 2 in the file, as is its pressure, in the raw or adjusted variables as the file's mode says. No depth that has such a reading is lost, unless its numbers are impossible. A time or position that's flagged anything but 1, 2 or 5 is never used. This starts from the variables as the NetCDF reader gives them.
 - **The ship's flags.** Every reading that's used comes from a row of its own station, where its flag and its pressure's or depth's are blank, 1 or 2. No depth is lost once a good reading has been read there. That every row and quantity gets read is only tested.
 - **Gaps.** There's a value at a depth exactly if there's a good reading there, or one on each side, no further apart than the limit. It's that reading, or is on the line between its two neighbours.
-- **Offsets.** A pairing's offset is a median of probe minus ship, over exactly the deep levels at which both it and one station have a value.
+- **Offsets.** A pairing's offset is a median of probe minus ship, over exactly the deep levels at which both it and one station have a value. With theta, salinity's is over exactly the levels that have a match.
+- **Matches by θ.** A level has a match exactly if the probe has both quantities there, and the ship met its θ within `--max-shift`: at a deep pressure with a good reading of both, or between two neighbouring ones that are no further apart than `--max-gap`. The match is the nearest such place, or the shallower of two, with its salinity and pressure linear in θ and halves rounded to even. So it's deep on both sides, and neither side is in an oversized gap or beyond the measured depths. θ comes only from unflagged readings. This takes the formula for θ as given.
+- **Range.** A probe's range is its highest salinity offset minus its lowest, and it has one exactly if it has two offsets.
 - **Incomplete reports.** If the date that was read from a damaged line of the index is too far from every station's time, the report says "Passed over". If any other line was damaged, or a profile couldn't be fetched or read, the report says INCOMPLETE, and the exit code isn't 0. Noticing the damage, reading a damaged line's date, and the counts and line numbers that are printed are only tested.
 
 Only tested:
 - The great-circle formula, against known distances and against the chord through the Earth.
+- The formula for θ, against its published check values.
+- Spread and shift, the refusals of `--match` and `--max-shift`, and which of two places is the match if their pressures round to the same.
 - Parsing the ship's file, the index and NetCDF, which includes times, rounding, the range of possible numbers, and depths in metres. So is that a probe's good position is kept.
 - That the whole index is read or else refused, and that a download asks for the right path.
 - That the latest nearby copy of a file is the one used, and the first of several good readings at one pressure.
 - That the options and the ship's stations are passed on as they were read, the report's tables, and which exit code is given. A simulation tries the whole command under failures of the network.
 
-test/model.py compares the built program with a plain model on random profiles, and test/transfer.py runs it at full size. **It hasn't been run against the real archive,** since it was written offline. The tests' files are made up, to follow Argo's format.
+test/model.py and test/model_theta.py compare the built program with plain models on random profiles, and test/transfer.py runs it at full size. **It hasn't been run against the real archive,** since it was written offline. The tests' files are made up, to follow Argo's format.
