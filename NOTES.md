@@ -1,7 +1,8 @@
 # Notes
 
 ## Open questions
-None.
+- Should excluding a review bring its preliminary edition back? For now it doesn't, since rule 1 says that a review always replaces it. So that profile gives no offset.
+- May the archive be asked whether an excluded file exists? For now it is, by HEAD, but only for a review that the index doesn't list. Otherwise a D that was typed for an R couldn't be told from a real review.
 
 ## Rules that must always hold
 1. A reviewed profile always replaces its preliminary edition, and the two never both count.
@@ -10,11 +11,13 @@ None.
 4. A flagged reading never affects an offset, even through potential temperature (θ).
 5. A probe's offset comes only from deep water, where both it and the ship have a value: at one depth, or for salinity with `--match theta`, as rules 10 and 11 say.
 6. Every profile that the search finds is either paired with one station or rejected with a reason.
-7. If something couldn't be fetched or read, the report never passes for complete, except as rule 8 allows.
+7. If anything but an excluded file couldn't be fetched or read, the report never passes for complete, except as rule 8 allows.
 8. A damaged line of the index leaves the report complete only if its own date puts it outside the search, and the report still tells of it.
 9. No pairing is called reviewed unless its file's own mode says so.
 10. A match by θ joins water of the same θ, deep on both sides, and at most `--max-shift` apart.
 11. No match by θ crosses an oversized gap, or goes beyond the measured depths.
+12. An excluded file's readings affect no offset.
+13. No nearby file is left out without the report saying so.
 
 ## Other rules
 SPEC.md is a brief. The owner has decided these:
@@ -35,6 +38,8 @@ SPEC.md is a brief. The owner has decided these:
 - If a review is in another folder, and its path in the index can't be read, its preliminary edition still counts, in an INCOMPLETE report.
 - A later copy that's far away doesn't cancel a nearby one.
 - A damaged line of the index is passed over if it has exactly eight fields and a line break, its path and date can be read, and that date is more than `--days` from every station's time. The report counts such lines apart from those that make it INCOMPLETE.
+- `--exclude` names a file exactly, in every folder. That file isn't downloaded, and doesn't make the report INCOMPLETE. Wherever the search finds it, it's rejected as "left out by --exclude", in place of any other reason, and its profile still counts as found.
+- Each name that leaves nothing out gets one "Found nothing to exclude" line, in the order given, just before any INCOMPLETE line. A name that no profile's file could have is refused before the archive is called.
 
 These were decided here:
 - A profile is one probe's cycle in one direction, so a descending profile counts apart from the ascending one.
@@ -58,3 +63,9 @@ These were decided here:
 - Spread is measured from the offset as it's printed. Shift is the exact median, rounded once to whole dbar, with halves to even.
 - A call is tried up to four times, and four profiles are fetched at once. Redirects are followed only inside the archive's URL.
 - An index that's sent with neither a length nor chunks is refused, since it could be cut short unnoticed. So is one with a line of over a megabyte.
+- Excluding a preliminary file doesn't exclude its review, which is still asked for, and counts.
+- An excluded review that the index doesn't list is taken to exist unless a HEAD for it gives a 404. Its preliminary edition is then set aside, and the report is complete.
+- If a profile's copies have different names, such as R7_2.nc and R7_002.nc, one that isn't excluded is used.
+- A file that redirects to an excluded name is unavailable, and what arrived isn't read.
+- `--exclude` never changes how many profiles are found. A damaged line of the index is treated as ever, even if it names an excluded file.
+- A list of paths in one `--exclude` is refused, though all but its last name could pass for folders.
