@@ -6,16 +6,17 @@ import ./index { Edition, Entry, Line }
 import ./place { Region }
 import ./search { Choice, Search }
 
-pub type Archive { client: web.Client }
+// `excluded` has the names of files that mustn't be downloaded, from any folder.
+pub type Archive { client: web.Client, pub readonly excluded: Set<Text> }
 
 const max_attempts = 4
 
 // An index's lines have about 100 bytes. This keeps some other file from filling the memory.
 const max_line_bytes = 1 << 20
 
-pub fn at(url: Url) -> Archive {
+pub fn at(url: Url, excluded: Set<Text> = Set()) -> Archive {
   retry = web.Retry { max_attempts, statuses: [429, 500, 502, 503, 504], first_delay: 1s }
-  Archive { client: web.Client { site: web.site(url), timeout: 1m, retry } }
+  Archive { client: web.Client { site: web.site(url), timeout: 1m, retry }, excluded }
 }
 
 pub data Unavailable { problem: Text }
@@ -115,7 +116,7 @@ fn search_index(region: Region, source: fn() -> List<u8>? fails web.SendResult) 
 
 // `entry` is the file that was fetched, or that should have been.
 pub data Download { entry: Entry, body: Body }
-pub type Body = bytes(List<u8>) | missing | failed(problem: Text)
+pub type Body = bytes(List<u8>) | missing | failed(problem: Text) | excluded
 
 // The index lags behind the files, so this asks for the reviewed edition even if only the
 // preliminary one is listed. It may be beside any of `copies` that's of the same profile.
@@ -166,11 +167,33 @@ fn Archive.fetch(self, listed: Entry, edition: Edition) -> Body {
     }
   }
 
-  path = web.object_path("/dac/", Entry { ..listed, edition }.path())
-    else return :failed("its path isn't one inside the archive")
+  wanted = Entry { ..listed, edition }
+  if @excluded.has(wanted.name()) {
+    // An unlisted review may not exist, and then its preliminary edition counts.
+    return if edition != listed.edition and @lacks(wanted) { :missing } else { :excluded }
+  }
+
+  path = address_of(wanted) else return :failed("its path isn't one inside the archive")
   match take @client.send(path, web.Request { max_redirects: 5 }) {
+    :response(response) if @excluded.has(file_name(response.url)) => {
+      :failed("it redirects to an excluded file")
+    }
     :response(response) if response.status == 200 => :bytes(response.body)
     :response(response) if response.status == 404 => :missing
     other => :failed(other.describe())
   }
+}
+
+// Whether the archive says that it has no such file. This doesn't download it.
+fn Archive.lacks(self, entry: Entry) -> Bool {
+  path = address_of(entry) else return false
+  reply = @client.send(path, web.Request { method: "HEAD", max_redirects: 5 })
+  reply is :response(response) and response.status == 404
+}
+
+fn address_of(entry: Entry) -> Url? { web.object_path("/dac/", entry.path()) }
+
+fn file_name(url: Str) -> Str {
+  path = url.cut('?').0
+  path.cut_last('/').1 else path
 }

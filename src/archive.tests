@@ -162,3 +162,24 @@ test "a line with a longitude that no place has isn't passed over in silence" {
     expect archive().search(date_line()).damaged_lines == [3]
   }
 }
+
+// Returns the body of a download that excludes one name, and the requests that it made.
+fn download_without(excluded: Text, name: Str, replies: List<web.SendResult>) -> (Body, Text) {
+  listing = index.parse_line(line(name, "180")) else panic("that's a line")
+  with Http = web.FakeHttp { replies } {
+    download = at("https://argo.example", Set.of([excluded])).download(listing.entry, [])
+    (download.body, Http.sent.map(sent => "{sent.method} {file_name(sent.url)}").join(", "))
+  }
+}
+
+test "an excluded file that the index lists is never asked for" {
+  expect download_without("D7_001.nc", "D7_001.nc", []) == (:excluded, "")
+  expect download_without("R7_001.nc", "R7_001.nc", []) == (:excluded, "GET D7_001.nc")
+}
+
+test "an excluded review that isn't listed is only looked for, and only a 404 rules it out" {
+  reply = each(web.reply(200), web.reply(403), web.reply(501))
+  expect download_without("D7_001.nc", "R7_001.nc", [reply]) == (:excluded, "HEAD D7_001.nc")
+  expect download_without("D7_001.nc", "R7_001.nc", [web.reply(404), web.reply(200, "r")])
+    == (:bytes(['r']), "HEAD D7_001.nc, GET R7_001.nc")
+}

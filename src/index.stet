@@ -20,7 +20,8 @@ ProfileId is Ordered
 // `updated` is a time as YYYYMMDDhhmmss, which sorts as text, or is blank.
 pub data Entry { id: ProfileId, edition: Edition, folder: Text, ending: Text, updated: Text }
 
-pub fn Entry.path(self) -> Text { "{@folder}/{@edition.letter}{@ending}" }
+pub fn Entry.name(self) -> Text { "{@edition.letter}{@ending}" }
+pub fn Entry.path(self) -> Text { "{@folder}/{@name()}" }
 
 // There's no fix if the probe never reported its time or position, as happens under ice.
 pub data Listing { entry: Entry, fix: Fix? }

@@ -110,26 +110,38 @@ fn pairings_table(results: Survey, matching: Matching) -> Text {
   section("Pairings", headings + by_quantity, 4, rows)
 }
 
-fn rejections_table(results: Survey, cruise: Cruise) -> Text {
+const left_out = "left out by --exclude"
+
+// Returns each file that isn't paired, with the reason.
+fn rejections(results: Survey, cruise: Cruise) -> List<(Entry, Text)> {
   var rejected = List<(Entry, Text)>()
   for outcome in results.outcomes {
     match outcome.verdict {
       :paired(_) => {}
       :rejected(mismatch) => rejected.push((outcome.entry, explain(mismatch, cruise)))
       :unavailable(problem) => rejected.push((outcome.entry, "unavailable: {problem}"))
+      :excluded => rejected.push((outcome.entry, left_out))
     }
   }
 
   for entry in results.replaced { rejected.push((entry, "replaced by its reviewed edition")) }
   for entry in results.set_aside {
-    rejected.push((entry, "set aside, since it may have a review that's unavailable"))
+    review = results.outcomes.first_where(outcome => outcome.entry.id == entry.id)
+    state = if review?.verdict is some(:excluded) { "excluded" } else { "unavailable" }
+    rejected.push((entry, "set aside, since it may have a review that's {state}"))
   }
 
   for entry in results.copies {
     rejected.push((entry, "a copy of a profile that's filed elsewhere"))
   }
 
-  rejected.sort_by(((entry, _)) => entry.id)
+  rejected.map(((entry, reason)) => {
+    (entry, if results.excluded.has(entry.name()) { left_out } else { reason })
+  })
+}
+
+fn rejections_table(results: Survey, cruise: Cruise) -> Text {
+  rejected = rejections(results, cruise).sorted_by(((entry, _)) => entry.id)
   rows: List<List<Text>> = rejected.map(((entry, reason)) => [entry.path(), reason])
 
   // The index may list a file more than once.

@@ -15,11 +15,12 @@ const downloads_at_once = 4
 
 pub data Cruise { stations: List<Station>, reach: Separation, method: Method }
 
-pub type Verdict = paired(Pairing) | rejected(Mismatch) | unavailable(problem: Text)
+pub type Verdict = paired(Pairing) | rejected(Mismatch) | unavailable(problem: Text) | excluded
 pub data Outcome { entry: Entry, verdict: Verdict }
 
 // There's one outcome for each profile. Its other files are in `replaced`, `set_aside` or `copies`.
 // A preliminary file is set aside if asking for an unlisted review gave neither that nor a 404.
+// `excluded` has the names that were to be left out, whether or not any file has them.
 pub data Survey {
   outcomes: List<Outcome>,
   replaced: List<Entry> = [],
@@ -27,6 +28,7 @@ pub data Survey {
   copies: List<Entry> = [],
   damaged_lines: List<Size> = [],
   passed_over: List<Size> = [],
+  excluded: Set<Text> = Set(),
 }
 
 pub spec fn Survey.has_each_profile_once(self) -> Bool {
@@ -96,7 +98,10 @@ pub fn run(source: Archive, found: Found, cruise: Cruise) -> Survey {
   for at, listed in chosen {
     outcome = outcomes[at]
     if outcome.entry.edition == listed.edition { continue }
-    if outcome.verdict is :unavailable(_) { set_aside.push(listed) } else { replaced.push(listed) }
+    match outcome.verdict {
+      :paired(_) | :rejected(_) => replaced.push(listed)
+      :unavailable(_) | :excluded => set_aside.push(listed)
+    }
   }
 
   Survey {
@@ -106,6 +111,7 @@ pub fn run(source: Archive, found: Found, cruise: Cruise) -> Survey {
     copies: found.choice.copies,
     damaged_lines: found.damaged_lines,
     passed_over: found.passed_over,
+    excluded: source.excluded,
   }
 }
 
@@ -114,7 +120,7 @@ spec fn is_verdict_on(dive: Dive, cruise: Cruise, verdict: Verdict) -> Bool {
   match verdict {
     :paired(given) => pairing.pair(dive, stations, reach, method) returns p and identical(given, p)
     :rejected(reason) => pairing.pair(dive, stations, reach, method) fails e and reason == e
-    :unavailable(_) => false
+    :unavailable(_) | :excluded => false
   }
 }
 
@@ -122,6 +128,8 @@ fn judge(download: Download, cruise: Cruise) -> Verdict {
   claim if download.body is :bytes(bytes)
       and argo.read(bytes, download.entry.id, download.entry.edition) returns dive {
     is_verdict_on(dive, cruise, result)
+  } else if download.body is :excluded {
+    result is :excluded
   } else {
     result is :unavailable(_)
   }
@@ -132,6 +140,7 @@ fn judge(download: Download, cruise: Cruise) -> Verdict {
     }
     :missing => return :unavailable("the archive lists it, but doesn't have it")
     :failed(problem) => return :unavailable(problem)
+    :excluded => return :excluded
   }
 
   :paired(pairing.pair(dive, cruise.stations, cruise.reach, cruise.method) catch mismatch {
@@ -146,7 +155,7 @@ pub fn Survey.unavailable_count(self) -> Size {
 pub fn Survey.is_complete(self) -> Bool {
   claim result
     == (@damaged_lines.is_empty()
-      and every outcome in @outcomes { outcome.verdict is :paired(_) | :rejected(_) })
+      and every outcome in @outcomes { outcome.verdict is :paired(_) | :rejected(_) | :excluded })
 
   @unavailable_count() == 0 and @damaged_lines.is_empty()
 }

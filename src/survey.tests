@@ -30,7 +30,7 @@ fn file(probe: u32, cycle: u32, mode: Str) -> List<u8> {
   netcdf_writer.encode(argo_samples.dive(probe, cycle, mode))
 }
 
-fn survey_of(listed: [Entry], files: [(Text, List<u8>)]) -> Survey {
+fn survey_of(listed: [Entry], files: [(Text, List<u8>)], excluded: [Text] = []) -> Survey {
   fix = cruise().stations[0].fix
   var progress = Search(Region([fix], cruise().reach)), http = web.FakeHttp {}
   for near in listed { progress.add(:whole(Listing { entry: near, fix })) }
@@ -41,7 +41,8 @@ fn survey_of(listed: [Entry], files: [(Text, List<u8>)]) -> Survey {
   }
 
   found = Found { choice: progress.choose(), damaged_lines: [], passed_over: [] }
-  with Http = edit http { run(archive.at("https://argo.example"), found, cruise()) }
+  source = archive.at("https://argo.example", Set.of(excluded))
+  with Http = edit http { run(source, found, cruise()) }
 }
 
 test "each probe has the offsets of its own pairings" {
@@ -157,3 +158,35 @@ test "a missing or damaged file makes the survey incomplete, and the rest still 
 }
 
 expect not Survey { outcomes: [], damaged_lines: [9] }.is_complete()
+
+fn rejected_rows(survey: Survey) -> Text {
+  table_text = report.write(survey, cruise()).cut_text("reason\n").1 else return ""
+  table_text.trim()
+}
+
+fn both_editions() -> List<(Text, List<u8>)> {
+  [("aoml/D7_1", file(7, 1, "D")), ("aoml/R7_1", file(7, 1, "R"))]
+}
+
+test "an excluded review doesn't bring its preliminary edition back, listed or not" {
+  (edition, reason) = each(
+    (Edition.reviewed, "replaced by its reviewed edition"),
+    (Edition.preliminary, "set aside, since it may have a review that's excluded"),
+  )
+  listed = [entry(:preliminary, 7, 1), entry(edition, 7, 1)]
+  survey = survey_of(listed, both_editions(), ["D7_1.nc"])
+  expect survey.is_complete() and survey.probes().is_empty()
+  expect rejected_rows(survey) == "aoml/D7_1.nc  left out by --exclude\naoml/R7_1.nc  {reason}"
+}
+
+test "the review of an excluded preliminary file counts, listed or not" {
+  listed = [entry(:preliminary, 7, 1), entry(each(Edition.all), 7, 1)]
+  survey = survey_of(listed, both_editions(), ["R7_1.nc"])
+  expect survey.is_complete() and survey.offsets(7, :salinity) == [0.01]
+  expect rejected_rows(survey) == "aoml/R7_1.nc  left out by --exclude"
+}
+
+test "excluding a review that doesn't exist leaves nothing out" {
+  survey = survey_of([entry(:preliminary, 7, 1)], [("aoml/R7_1", file(7, 1, "R"))], ["D7_1.nc"])
+  expect survey.offsets(7, :salinity) == [0.059] and rejected_rows(survey) == ""
+}
