@@ -87,6 +87,17 @@ fn parse_path(path: Str, updated: Str) -> Entry? {
   Entry { id, edition, folder, ending, updated }
 }
 
+// Returns a profile's file name without any folders, or none if no profile could have that name.
+pub fn parse_name(path: Str) -> Text? {
+  entry = try parse_path("/{path}", updated: "")
+
+  // In a list of paths, all but the last name would pass for folders.
+  if entry.folder.split_in(list_separators).any(part => part.ends_with(".nc")) { return none }
+  entry.name()
+}
+
+const list_separators = ascii_set(",; \t\r\n")
+
 fn parse_time(digits: Str) -> Moment? {
   if digits.size != 14 { return none }
   number = try Int.of(try digits.to_u64())

@@ -102,3 +102,17 @@ test "a damaged line has no date without eight fields, a path, a time and a line
   )
   expect read_line(worse) is :damaged(_, none)
 }
+
+test "a name is read as it's spelled, without its folders" {
+  folders = each("", "/", "aoml/7/profiles/", "my floats/", "https://www.ncei.example/dac/")
+  name = each("R7_002.nc", "R7_2.nc", "D7_002D.nc")
+  expect parse_name("{folders}{name}") == name
+}
+
+test "a list isn't a name, with or without folders" {
+  folders = each("", "aoml/7/profiles/")
+  separator = each(",", ", ", ";", " ", "\n")
+  expect parse_name("{folders}R7_001.nc{separator}{folders}R7_002.nc") is none
+}
+
+expect parse_name(each("", "r7_001.nc", "BR7_001.nc", "R7_001.nc ", "R7_001.nc/")) is none

@@ -7,6 +7,7 @@ import settings
 import system
 import ./archive { Archive }
 import ./compare { Gap, LevelCount, Matching, Method, Step }
+import ./index
 import ./place { Fix, Region, Separation }
 import ./report
 import ./series { Pressure }
@@ -26,10 +27,14 @@ data Options {
   min_levels: LevelCount = 5,     // the fewest common levels that give an offset
   match_by: MatchBy = :pressure,  // what to match salinity by; theta is potential temperature
   max_shift: Gap?,                // how far apart a match by theta may be; 250 dbar by default
+  exclude: List<Text>,            // a profile's file to leave out, such as R5900001_002.nc
 } where max_shift is none or match_by == :theta, "--max-shift needs --match theta"
 
 Options is cli.Cli {
-  stations as "STATIONS", archive as "--archive URL", match_by as "--match"
+  stations as "STATIONS",
+  archive as "--archive URL",
+  match_by as "--match",
+  exclude as "--exclude NAME"
 }
 
 type MatchBy = pressure | theta
@@ -59,14 +64,22 @@ fn read_stations(file: cli.File) -> List<Station> {
   stations.read(text) catch e { fail bad_input("{file.text()}, line {e.line}: {e.problem}") }
 }
 
-fn open_archive(address: cli.Setting?) -> Archive {
+fn read_excluded(given: [Text]) -> Set<Text> {
+  Set.of(given.map(path => {
+    index.parse_name(path) else fail bad_input(
+      "--exclude takes one profile's file name, such as R5900001_002.nc, and not \"{path}\""
+    )
+  }))
+}
+
+fn open_archive(address: cli.Setting?, excluded: Set<Text>) -> Archive {
   url: Url = if address is some(given) {
     settings.parse_url(given.setting()) else fail bad_input("--archive isn't an http or https URL")
   } else {
     "https://data-argo.ifremer.fr"
   }
 
-  archive.at(url) catch e { fail bad_input("--archive: {e}") }
+  archive.at(url, excluded) catch e { fail bad_input("--archive: {e}") }
 }
 
 fn run(options: Options) {
@@ -125,7 +138,7 @@ fn run(options: Options) {
     )
   }
 
-  source = open_archive(options.archive)
+  source = open_archive(options.archive, read_excluded(options.exclude))
   region = Region(cruise.stations.map(station => station.fix), cruise.reach)
   found = source.search(region) catch e {
     fail Failure { trouble: :no_report, message: "can't get the archive's index: {e.problem}" }

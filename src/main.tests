@@ -12,6 +12,7 @@ shared type FakeArchive {
   files: Map<Text, List<u8>> = Map(),
   redirects: Map<Text, Text> = Map(),
   calls: Int = 0,
+  asked_for: Set<Text> = Set(),
 }
 
 FakeArchive is Peers {
@@ -21,7 +22,8 @@ FakeArchive is Peers {
       ["GET", "ar_index_global_prof.txt"] => FakeResponse {
         body: "# Title\n{index.header}\n{@lines.join("\n")}{@last_ending}",
       }
-      ["GET", "dac", "aoml", name] => {
+      ["GET", "dac", "aoml", name] | ["GET" | "HEAD", "dac", _, _, "profiles", name] => {
+        @asked_for.add(name)
         if @redirects.get(name) is some(other) {
           return FakeResponse { status: 302, headers: [("Location", "/dac/aoml/{other}")] }
         }
@@ -209,15 +211,23 @@ test "a file that the index lists twice is rejected once" {
 const preliminary_name = "R5900001_001.nc"
 const review_name = "D5900001_001.nc"
 
-// A dive across the date line from station A, at the same time, that's saltier by 0.02.
+// A dive near station A that's saltier by 0.02.
 fn dive_near_a(mode: Str) -> List<u8> {
-  var dive = argo_samples.dive(5_900_001, 1, mode)
+  even_near_a(argo_samples.dive(5_900_001, 1, mode), 4, 34.52)
+}
+
+// Puts a dive across the date line from station A, at the same time, with these at every depth.
+fn even_near_a(
+  take dive: Map<Text, netcdf_writer.Row>,
+  temperature: F64,
+  salinity: F64,
+) -> List<u8> {
   dive["JULD"] = :doubles([27_088])
   dive["LONGITUDE"] = :doubles([-179.9])
   for suffix in ["", "_ADJUSTED"] {
     dive["PRES{suffix}"] = :floats(List.filled_by(21, at => F64(1000 + 50 * at)))
-    dive["TEMP{suffix}"] = :floats(List.filled(21, 4.0))
-    dive["PSAL{suffix}"] = :floats(List.filled(21, 34.52))
+    dive["TEMP{suffix}"] = :floats(List.filled(21, temperature))
+    dive["PSAL{suffix}"] = :floats(List.filled(21, salinity))
     for name in ["PRES", "TEMP", "PSAL"] { dive["{name}{suffix}_QC"] = :chars("1".repeat(21)) }
   }
 
@@ -593,5 +603,142 @@ test "where water gets warmer with depth, each level has the nearest match" {
     expect first_pairing(options) == "A +0.1000 1 -0.0501 1 0.0000 -10"
     publish_near_a(1, [(1020, 2.5, 34.6), (1140, 2.5, 34.6)])
     expect first_pairing(options) == "A -0.1000 2 0.0000 2 0.0502 -20"
+  })
+}
+
+test "a name that no profile's file could have is refused before the archive is called" {
+  slips = [
+    "5900001",
+    "R5900001_*.nc",
+    "R5900001_001.nc,R5900001_002.nc",
+    "R5900001_002 --exclude R5900001_001.nc",
+    "aoml/5900001/profiles/",
+  ]
+  with_station_a(() => {
+    for slip in slips {
+      outcome = floats("--exclude {slip}")
+      expect (outcome.exit_code, outcome.stdout) == (2, "") and outcome.stderr.contains("--exclude")
+    }
+
+    expect Peers.calls == 0
+    sound = "--exclude R5900001_002D.nc --exclude aoml/5900001/profiles/R5900001_001.nc"
+    expect run_command("ship.csv {sound} --archive argo-mirror")
+      == CommandResult { exit_code: 2, stderr: "floats: --archive isn't an http or https URL\n" }
+  })
+}
+
+// Lists a dive near station A, with the same readings at every depth.
+fn publish_even(path: Str, mode: Str, temperature: F64, salinity: F64) {
+  line = "{path},20240301000000,-30,-179.9,P,846,AO,20240601000000"
+  entry = index.parse_line(line)?.entry else panic("that's a line")
+  var dive = argo_samples.dive(entry.id.probe, entry.id.cycle, mode)
+  if entry.id.is_descending { dive["DIRECTION"] = :chars("D") }
+  Peers.files[entry.name()] = even_near_a(dive, temperature, salinity)
+  Peers.lines.push_unique(line)
+}
+
+const fouled_name = "R5900001_002.nc"
+const fouled_path = "aoml/5900001/profiles/R5900001_002.nc"
+
+// The ship has only station A, and the archive three profiles, of which one is bad.
+fn with_fouled_file(scene: fn()) {
+  with_station_a(() => {
+    Peers.lines.clear()
+    publish_even("aoml/5900001/profiles/R5900001_001.nc", "R", 4.01, 34.502)
+    publish_even(fouled_path, "R", 4.03, 34.42)
+    publish_even("aoml/5900002/profiles/D5900002_001.nc", "D", 3.99, 34.51)
+    scene()
+  })
+}
+
+const report_without_fouled = """
+  Found 3 profiles within 100 km and 10 days of 1 station, and paired 2.
+  Compared every 10 dbar from 1000 dbar down, across gaps of at most 100 dbar.
+
+  Typical offsets, probe minus ship (°C, and practical salinity)
+  probe    temperature  profiles  salinity  profiles
+  5900001      +0.0100         1   +0.0020         1
+  5900002      -0.0100         1   +0.0100         1
+
+  Pairings
+  file                                   edition      values    station    km  days  temperature  levels  salinity  levels
+  aoml/5900001/profiles/R5900001_001.nc  preliminary  raw       A        19.3   0.0      +0.0100     101   +0.0020     101
+  aoml/5900002/profiles/D5900002_001.nc  reviewed     adjusted  A        19.3   0.0      -0.0100     101   +0.0100     101
+
+  Rejected
+  file                                   reason
+  aoml/5900001/profiles/R5900001_002.nc  left out by --exclude
+
+  """
+
+test "an excluded file is left out, and never asked for, however it's named" {
+  with_fouled_file(() => {
+    for names in [fouled_name, fouled_path, "{fouled_name} --exclude {fouled_path}"] {
+      expect floats("--exclude {names}") == CommandResult { stdout: report_without_fouled }
+    }
+
+    expect not Peers.asked_for.has(fouled_name)
+    expect floats().stdout.contains("\n5900001      +0.0200         2   -0.0390         2\n")
+  })
+}
+
+test "a probe whose only file is excluded has no typical offsets" {
+  with_fouled_file(() => {
+    outcome = floats("--exclude {fouled_name} --exclude D5900002_001.nc")
+    expect outcome.exit_code == 0 and not outcome.stdout.contains("\n5900002")
+    expect outcome.stdout.starts_with("Found 3 ") and outcome.stdout.contains("and paired 1.")
+    expect outcome.stdout.ends_with("""
+      reason
+      aoml/5900001/profiles/R5900001_002.nc  left out by --exclude
+      aoml/5900002/profiles/D5900002_001.nc  left out by --exclude
+
+      """)
+  })
+}
+
+test "a damaged file doesn't make the report incomplete once it's excluded" {
+  with_fouled_file(() => {
+    Peers.files[fouled_name] = copy dive_near_a("R")[..99]
+    expect warnings(floats()) == (1, "INCOMPLETE: 1 profile couldn't be fetched or read.")
+    expect floats("--exclude {fouled_name}") == CommandResult { stdout: report_without_fouled }
+  })
+}
+
+test "a name excludes its copies in every folder, but not the descending profile" {
+  with_fouled_file(() => {
+    publish_even("csiro/5900001/profiles/R5900001_002.nc", "R", 4.03, 34.42)
+    publish_even("aoml/5900001/profiles/R5900001_002D.nc", "R", 4.02, 34.504)
+    text = floats("--exclude {fouled_name}").stdout
+    expect text.starts_with("Found 4 ") and text.contains("and paired 3.")
+    expect text.contains("\n5900001      +0.0150         2   +0.0030         2\n")
+    expect text.ends_with("""
+      reason
+      aoml/5900001/profiles/R5900001_002.nc   left out by --exclude
+      csiro/5900001/profiles/R5900001_002.nc  left out by --exclude
+
+      """)
+  })
+}
+
+test "by theta, a probe's range comes from the files that remain" {
+  with_heave(() => {
+    publish_near_a(2, layers(1000, 50, drift: -0.08))
+    publish_near_a(3, layers(1000, 50, heave: -45, drift: 0.02))
+    expect floats("--match theta --exclude {fouled_name}").stdout
+      .contains("\n5900001       0.0000         2   +0.0100         2  0.0192\n")
+  })
+}
+
+test "an excluded file doesn't get in by a redirect from its review" {
+  with_station_a(() => {
+    Peers.files[preliminary_name] = dive_near_a("D")
+    Peers.redirects[review_name] = preliminary_name + each("", "?from=a/b")
+    outcome = floats("--exclude {preliminary_name}")
+    expect outcome.exit_code == 1 and outcome.stdout.contains("and paired 0.")
+    expect outcome.stdout.ends_with("""
+      aoml/D5900001_001.nc  unavailable: it redirects to an excluded file
+      aoml/R5900001_001.nc  left out by --exclude
+
+      """)
   })
 }
