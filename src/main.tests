@@ -742,3 +742,42 @@ test "an excluded file doesn't get in by a redirect from its review" {
       """)
   })
 }
+
+test "each name that leaves nothing out gets one line, in the order given" {
+  with_fouled_file(() => {
+    if each(false, true) {
+      Peers.lines.push(line_near_a("5900001/profiles/R5900001_020.nc").replace("-179.9", "-20"))
+    }
+
+    notices = """
+      Found nothing to exclude for R5900001_020.nc.
+      Found nothing to exclude for R5900001_2.nc.
+      """
+    stdout = floats().stdout.replace(" dbar.\n", " dbar.\n{notices}\n")
+    slips = "--exclude R5900001_020.nc --exclude R5900001_2.nc"
+    expect floats(slips) == CommandResult { stdout }
+    expect warnings(floats("--exclude aoml/R5900001_2.nc --exclude {fouled_name} {slips}"))
+      == (0, notices.lines().reversed().join("\n"))
+  })
+}
+
+test "a D that's typed for an R leaves nothing out, and the report says so" {
+  with_fouled_file(() => {
+    notice = "Found nothing to exclude for D5900001_002.nc."
+    stdout = floats().stdout.replace(" dbar.\n", " dbar.\n{notice}\n")
+    expect floats("--exclude D5900001_002.nc") == CommandResult { stdout }
+  })
+}
+
+test "a name that's only on damaged lines excludes nothing, which is said just before INCOMPLETE" {
+  with_station_a(() => {
+    Peers.lines += [damaged_line(), damaged_line("20240301000000")]
+    expected = """
+      Matched salinity by potential temperature, within 250 dbar.
+      {passed_over_line_5}
+      Found nothing to exclude for R5900002_001.nc.
+      INCOMPLETE: 1 line of the index couldn't be read, starting with line 6.
+      """
+    expect warnings(floats("--match theta --exclude R5900002_001.nc")) == (1, expected)
+  })
+}

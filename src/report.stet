@@ -41,6 +41,11 @@ fn summary(results: Survey, cruise: Cruise) -> Text {
     text += "starting with line {first}.\n"
   }
 
+  rejected_names = Set.of(rejections(results, cruise).map(((entry, _)) => entry.name()))
+  for name in results.excluded {
+    if not rejected_names.has(name) { text += "Found nothing to exclude for {name}.\n" }
+  }
+
   if shortfall(results) is some(missing) { text += "INCOMPLETE: {missing}.\n" }
   text
 }
