@@ -63,7 +63,7 @@ fn Archive.search_once(self, region: Region) -> Found {
 
   request = web.Request { max_body: system.no_limit, decompress: true, max_redirects: 5 }
   var call = @client.open("/ar_index_global_prof.txt", request)
-  found = search_index(region, () => {
+  found = search_index(region, @excluded, () => {
     var piece = List<u8>()
     if call.next(edit piece) { piece } else { none }
   })
@@ -75,7 +75,11 @@ fn Archive.search_once(self, region: Region) -> Found {
   found
 }
 
-fn search_index(region: Region, source: fn() -> List<u8>? fails web.SendResult) -> Found {
+fn search_index(
+  region: Region,
+  excluded: Set<Text>,
+  source: fn() -> List<u8>? fails web.SendResult,
+) -> Found {
   claim if succeeds { result.is_search_of(region) }
 
   // The choice is made from all the lines that were read, and no others.
@@ -111,7 +115,7 @@ fn search_index(region: Region, source: fn() -> List<u8>? fails web.SendResult) 
     progress.add(line)
   }
 
-  Found { choice: progress.choose(), damaged_lines, passed_over }
+  Found { choice: progress.choose(excluded), damaged_lines, passed_over }
 }
 
 // `entry` is the file that was fetched, or that should have been.
@@ -141,7 +145,10 @@ pub fn Archive.download(self, listed: Entry, copies: [Entry]) -> Download {
     return Download { entry: listed, body: @fetch(listed, :reviewed) }
   }
 
-  files = [listed] + copies.filter(other => other.id == listed.id)
+  // Copies can have different names, so a review that isn't excluded is asked for first.
+  files = ([listed] + copies.filter(other => other.id == listed.id)).sorted_by(
+    known => @excluded.has(Entry { ..known, edition: :reviewed }.name())
+  )
   for at, known in files {
     invariant every asked in files[..at] { Archive.fetch(_, asked, :reviewed) returned :missing }
 

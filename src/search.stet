@@ -89,12 +89,17 @@ fn Search.is_replaced(self, entry: Entry) -> Bool {
   entry.edition == :preliminary and @reviewed.has(entry.id)
 }
 
-pub fn Search.choose(self) -> Choice {
+// A file whose name is in `excluded` is chosen only if its profile has no other copy.
+pub fn Search.choose(self, excluded: Set<Text> = Set()) -> Choice {
   claim identical(result.lines, @lines) and identical(result.region, @region)
 
   near = @near.keys()
   current = near.filter(entry => not @is_replaced(entry))
-  chosen = latest_of_each(current)
+  var chosen = latest_of_each(current)
+  for id, entry in latest_of_each(current.filter(entry => not excluded.has(entry.name()))) {
+    chosen[id] = entry
+  }
+
   Choice {
     replaced: near.filter(entry => @is_replaced(entry)),
     copies: current.filter(entry => chosen.get(entry.id)?.path() != entry.path()),

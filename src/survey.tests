@@ -40,7 +40,7 @@ fn survey_of(listed: [Entry], files: [(Text, List<u8>)], excluded: [Text] = []) 
     http.by_url["https://argo.example/dac/{name}.nc"] = reply
   }
 
-  found = Found { choice: progress.choose(), damaged_lines: [], passed_over: [] }
+  found = Found { choice: progress.choose(Set.of(excluded)), damaged_lines: [], passed_over: [] }
   source = archive.at("https://argo.example", Set.of(excluded))
   with Http = edit http { run(source, found, cruise()) }
 }
@@ -189,4 +189,52 @@ test "the review of an excluded preliminary file counts, listed or not" {
 test "excluding a review that doesn't exist leaves nothing out" {
   survey = survey_of([entry(:preliminary, 7, 1)], [("aoml/R7_1", file(7, 1, "R"))], ["D7_1.nc"])
   expect survey.offsets(7, :salinity) == [0.059] and rejected_rows(survey) == ""
+}
+
+test "a copy under another name counts in place of an excluded one" {
+  (edition, letter) =
+    each((Edition.preliminary, "R"), (Edition.preliminary, "D"), (Edition.reviewed, "D"))
+  older = entry(edition, 7, 1)
+  listed = [older, Entry { ..older, ending: "7_001.nc", updated: "2025" }]
+  files: List<(Text, List<u8>)> = [
+    ("aoml/{letter}7_1", file(7, 1, letter)),
+    ("aoml/{letter}7_001", file(7, 1, letter)),
+  ]
+  survey = survey_of(listed, files, ["{letter}7_001.nc"])
+  expect survey.outcomes[0].entry.name() == "{letter}7_1.nc" and survey.probes() == [7]
+}
+
+data Filing { edition: Edition, is_elsewhere: Bool, is_padded: Bool, is_later: Bool }
+
+fn Filing.entry(self) -> Entry {
+  Entry {
+    ..entry(@edition, 7, 1),
+    folder: if @is_elsewhere { "bodc" } else { "aoml" },
+    ending: if @is_padded { "7_001.nc" } else { "7_1.nc" },
+    updated: if @is_later { "2025" } else { "2024" },
+  }
+}
+
+test "what's in an excluded file changes nothing, and every nearby file has one row" (
+  in_index: List<Filing>,
+  unlisted: Filing?,
+  bad: [Filing; 2],
+) {
+  listed = in_index.map(filing => filing.entry())
+  held = if unlisted is some(filing) { listed + [filing.entry()] } else { listed }
+  names = bad.map(filing => filing.entry().name())
+  reports = [false, true].map(is_damaged => {
+    files: List<(Text, List<u8>)> = held.map(one => {
+      is_cut = is_damaged and names.has(one.name())
+      (one.path().trim_suffix(".nc"), if is_cut { [] } else { file(7, 1, one.edition.letter) })
+    })
+
+    report.write(survey_of(listed, files, names), cruise())
+  })
+
+  expect reports[0] == reports[1] and not reports[1].contains("INCOMPLETE")
+  for near in listed {
+    rows = reports[0].lines().filter(row => row.starts_with(near.path()))
+    expect rows.size == 1 and rows[0].ends_with("left out by --exclude") == names.has(near.name())
+  }
 }
