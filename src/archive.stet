@@ -127,6 +127,8 @@ pub type Body = bytes(List<u8>) | missing | failed(problem: Text) | excluded
 pub fn Archive.download(self, listed: Entry, copies: [Entry]) -> Download {
   claim result.entry.id == listed.id
   claim if listed.edition == :reviewed { result.entry.edition == :reviewed }
+  claim if result.entry.edition == listed.edition { result.entry == listed }
+  claim (result.body is :excluded) == @excluded.has(result.entry.name())
 
   // Only a 404 shows that there's no review. A failure to fetch one doesn't.
   claim if result.entry.edition == :preliminary {
@@ -162,6 +164,13 @@ pub fn Archive.download(self, listed: Entry, copies: [Entry]) -> Download {
 }
 
 fn Archive.fetch(self, listed: Entry, edition: Edition) -> Body {
+  // An excluded file is never downloaded, and isn't even looked for if it's the one that's listed.
+  claim before web.Client.send(_, _, request) {
+    if @excluded.has(Entry { ..listed, edition }.name()) {
+      request.method == "HEAD" and edition != listed.edition
+    }
+  }
+
   claim if result is :missing {
     any web.Client.send(_, _, _) returned reply {
       reply is :response(response) and response.status == 404

@@ -23,6 +23,11 @@ pub data Entry { id: ProfileId, edition: Edition, folder: Text, ending: Text, up
 pub fn Entry.name(self) -> Text { "{@edition.letter}{@ending}" }
 pub fn Entry.path(self) -> Text { "{@folder}/{@name()}" }
 
+// The index may list one file twice, with different times of update.
+pub fn Entry.is_same_file(self, other: Entry) -> Bool {
+  @folder == other.folder and @edition == other.edition and @ending == other.ending
+}
+
 // There's no fix if the probe never reported its time or position, as happens under ice.
 pub data Listing { entry: Entry, fix: Fix? }
 

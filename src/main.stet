@@ -117,6 +117,13 @@ fn run(options: Options) {
     }
   }
 
+  // The names that are excluded are just those that were given.
+  claim before survey.run(source, _, _) {
+    every name: Text {
+      source.excluded.has(name) == any path in options.exclude { index.parse_name(path) == name }
+    }
+  }
+
   // The archive isn't searched for theta unless some station has a θ.
   claim before Archive.search(_, _) { options.match_by == :pressure or theta.has_any returned true }
 

@@ -119,27 +119,31 @@ const left_out = "left out by --exclude"
 
 // Returns each file that isn't paired, with the reason.
 fn rejections(results: Survey, cruise: Cruise) -> List<(Entry, Text)> {
-  var rejected = List<(Entry, Text)>()
-  for outcome in results.outcomes {
-    match outcome.verdict {
-      :paired(_) => {}
-      :rejected(mismatch) => rejected.push((outcome.entry, explain(mismatch, cruise)))
-      :unavailable(problem) => rejected.push((outcome.entry, "unavailable: {problem}"))
-      :excluded => rejected.push((outcome.entry, left_out))
-    }
+  claim every outcome in results.outcomes {
+    outcome.verdict is :paired(_) or any row in result { row.0 == outcome.entry }
   }
 
-  for entry in results.replaced { rejected.push((entry, "replaced by its reviewed edition")) }
-  for entry in results.set_aside {
-    review = results.outcomes.first_where(outcome => outcome.entry.id == entry.id)
-    state = if review?.verdict is some(:excluded) { "excluded" } else { "unavailable" }
-    rejected.push((entry, "set aside, since it may have a review that's {state}"))
+  claim every entry in results.replaced + results.set_aside + results.copies {
+    any row in result { row.0 == entry }
   }
 
-  for entry in results.copies {
-    rejected.push((entry, "a copy of a profile that's filed elsewhere"))
+  claim every row in result {
+    if results.excluded.has(row.0.name()) { row.1 == left_out }
   }
 
+  unpaired: List<(Entry, Text)> = results.outcomes.filter_map(outcome => match outcome.verdict {
+    :paired(_) => none
+    :rejected(mismatch) => (outcome.entry, explain(mismatch, cruise))
+    :unavailable(problem) => (outcome.entry, "unavailable: {problem}")
+    :excluded => (outcome.entry, left_out)
+  })
+
+  replaced: List<(Entry, Text)> =
+    results.replaced.map(entry => (entry, "replaced by its reviewed edition"))
+  set_aside = results.set_aside.map(entry => (entry, why_set_aside(entry, results)))
+  copies: List<(Entry, Text)> =
+    results.copies.map(entry => (entry, "a copy of a profile that's filed elsewhere"))
+  rejected = unpaired + replaced + set_aside + copies
   rejected.map(((entry, reason)) => {
     (entry, if results.excluded.has(entry.name()) { left_out } else { reason })
   })
@@ -151,6 +155,12 @@ fn rejections_table(results: Survey, cruise: Cruise) -> Text {
 
   // The index may list a file more than once.
   section("Rejected", ["file", "reason"], 2, Set.of(rows).keys())
+}
+
+fn why_set_aside(entry: Entry, results: Survey) -> Text {
+  review = results.outcomes.first_where(outcome => outcome.entry.id == entry.id)
+  state = if review?.verdict is some(:excluded) { "excluded" } else { "unavailable" }
+  "set aside, since it may have a review that's {state}"
 }
 
 fn explain(mismatch: Mismatch, cruise: Cruise) -> Text {

@@ -82,6 +82,12 @@ pub type Choice {
     }
   }
   claim every entry in @replaced { is_superseded(@lines, entry) }
+  // No nearby copy is dropped.
+  claim every entry: Entry {
+    if lists_near(@lines, @region, entry) and not is_superseded(@lines, entry) {
+      @copies.has(entry) or is_chosen(@chosen, entry)
+    }
+  }
 
 fn Search.is_replaced(self, entry: Entry) -> Bool {
   claim result == is_superseded(@lines, entry)
@@ -95,31 +101,49 @@ pub fn Search.choose(self, excluded: Set<Text> = Set()) -> Choice {
 
   near = @near.keys()
   current = near.filter(entry => not @is_replaced(entry))
-  var chosen = latest_of_each(current)
-  for id, entry in latest_of_each(current.filter(entry => not excluded.has(entry.name()))) {
-    chosen[id] = entry
+  prove every entry: Entry {
+    if lists_near(@lines, @region, entry) and not is_superseded(@lines, entry) {
+      current.has(entry)
+    }
   }
 
+  chosen = best_of_each(current, excluded)
   Choice {
     replaced: near.filter(entry => @is_replaced(entry)),
-    copies: current.filter(entry => chosen.get(entry.id)?.path() != entry.path()),
+    copies: current.filter(entry => not is_chosen(chosen, entry)),
     chosen,
     lines: @lines,
     region: proof_only(@region),
   }
 }
 
-fn latest_of_each(entries: [Entry]) -> Map<ProfileId, Entry> {
+fn is_chosen(chosen: Map<ProfileId, Entry>, entry: Entry) -> Bool {
+  chosen.get(entry.id) is some(kept) and kept.is_same_file(entry)
+}
+
+// Among a profile's copies, one that isn't excluded is best, and then the latest.
+fn is_as_good(entry: Entry, other: Entry, excluded: Set<Text>) -> Bool {
+  is_excluded = excluded.has(entry.name())
+  if is_excluded != excluded.has(other.name()) { return not is_excluded }
+  entry.updated >= other.updated
+}
+
+fn best_of_each(entries: [Entry], excluded: Set<Text>) -> Map<ProfileId, Entry> {
   claim every id, entry in result { entry.id == id and entries.has(entry) }
   claim every entry in entries {
-    result.get(entry.id) is some(kept) and kept.updated >= entry.updated
+    result.get(entry.id) is some(kept)
+      and if excluded.has(kept.name()) == excluded.has(entry.name()) {
+        kept.updated >= entry.updated
+      } else {
+        excluded.has(entry.name())
+      }
   }
 
-  var latest = Map<ProfileId, Entry>()
+  var best = Map<ProfileId, Entry>()
   for entry in entries {
-    if latest.get(entry.id) is some(kept) and kept.updated >= entry.updated { continue }
-    latest[entry.id] = entry
+    if best.get(entry.id) is some(kept) and is_as_good(kept, entry, excluded) { continue }
+    best[entry.id] = entry
   }
 
-  latest
+  best
 }

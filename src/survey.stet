@@ -49,6 +49,14 @@ pub spec fn Survey.accounts_for(self, found: Found) -> Bool {
     and @passed_over == found.passed_over
 }
 
+// Whether this file has an outcome, or is among a profile's other files.
+spec fn Survey.mentions(self, entry: Entry) -> Bool {
+  (any outcome in @outcomes { outcome.entry.is_same_file(entry) })
+    or (any other in @replaced { other.is_same_file(entry) })
+    or (any other in @set_aside { other.is_same_file(entry) })
+    or @copies.has(entry)
+}
+
 pub fn run(source: Archive, found: Found, cruise: Cruise) -> Survey {
   // No chosen profile is left out or judged twice.
   claim result.outcomes.size == found.choice.chosen.size
@@ -76,6 +84,17 @@ pub fn run(source: Archive, found: Found, cruise: Cruise) -> Survey {
     }
   }
 
+  // Just the excluded files are left out, so none of them is paired or counts as unavailable.
+  claim identical(result.excluded, source.excluded)
+  claim every outcome in result.outcomes {
+    (outcome.verdict is :excluded) == source.excluded.has(outcome.entry.name())
+  }
+
+  // No nearby file is lost, whatever is excluded.
+  claim every entry: Entry {
+    if search.lists_near(found.choice.lines, found.choice.region, entry) { result.mentions(entry) }
+  }
+
   // A review is looked for beside every copy.
   claim before Archive.download(_, _, copies) { copies == found.choice.copies }
 
@@ -96,6 +115,12 @@ pub fn run(source: Archive, found: Found, cruise: Cruise) -> Survey {
 
   var replaced = found.choice.replaced, set_aside = List<Entry>()
   for at, listed in chosen {
+    invariant every done in 0..at {
+      outcomes[done].entry == chosen[done]
+        or replaced.has(chosen[done])
+        or set_aside.has(chosen[done])
+    }
+
     outcome = outcomes[at]
     if outcome.entry.edition == listed.edition { continue }
     match outcome.verdict {
