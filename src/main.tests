@@ -781,3 +781,16 @@ test "a name that's only on damaged lines excludes nothing, which is said just b
     expect warnings(floats("--match theta --exclude R5900002_001.nc")) == (1, expected)
   })
 }
+
+test "whatever fails, neither edition counts once an unlisted review is excluded" {
+  with_fouled_file(() => {
+    Peers.files["D5900001_002.nc"] = even_near_a(argo_samples.dive(5_900_001, 2, "D"), 4.03, 34.42)
+    outcome = simulate(() => floats("--exclude D5900001_002.nc"))
+    expect outcome.exit_code != 0 or outcome.stdout.contains("and paired 2.")
+    expect outcome.stdout == ""
+      or outcome.stdout.lines().filter(row => row.contains("_002.nc")) == [
+        "aoml/5900001/profiles/D5900001_002.nc  left out by --exclude",
+        "aoml/5900001/profiles/R5900001_002.nc  set aside, since it may have a review that's excluded",
+      ]
+  })
+}

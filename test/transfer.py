@@ -29,6 +29,13 @@ for result in run_with(whole), run_with(compressed), run_with(cut_short, whole):
 for result in run_with(cut_short), run_with((INDEX_HEADER.encode(), [])):
     assert (result.returncode, result.stdout) == (3, ""), result
 
+# This archive doesn't answer HEAD, so an excluded review that isn't listed may exist.
+preliminary = path_of("R", 7, 1)
+lagging = {INDEX: (INDEX_HEADER + index_line(preliminary, 180)).encode(), f"/dac/{preliminary}": fake_argo.profile_file(7, 1, "R", 180, levels)}
+result = fake_argo.run(ship, {**files, **lagging}, ["--exclude", "D7_001.nc"])
+assert result.returncode == 0, result
+assert [row[:2] for row in fake_argo.tables(result.stdout)[2]] == [[path_of("D", 7, 1), "left"], [preliminary, "set"]], result
+
 # A long cruise of 150 stations, each measured every 2 dbar to 6,000, and 3.5 million profiles, of which 500 are near.
 ship = "".join(
     f"{station},2024-03-04,-30,{150 + station / 2},{pressure},4,34.5\n"
@@ -52,7 +59,16 @@ assert result.returncode == 0, result.stderr
 expected = [[str(probe), "+0.0100", "1", "-0.0200", "1"] for probe in range(6900000, 6900500)]
 assert fake_argo.tables(result.stdout)[0] == expected
 
-# The same by theta, at every dbar, with probes that meet the ship's own water all the way down.
+# The same with 10,000 names excluded, of which 250 are near.
+names = [word for probe in range(6900250, 6910250) for word in ("--exclude", path_of("R", probe, 1))]
+start = time.monotonic()
+result = fake_argo.run(ship, files, names)
+print(f"with 10,000 names excluded, it took {time.monotonic() - start:.1f} s")
+assert result.returncode == 0, result.stderr
+offsets, _, rejections = fake_argo.tables(result.stdout)
+assert (offsets, len(rejections), result.stdout.count("Found nothing to exclude")) == (expected[:250], 250, 9750)
+
+# The long cruise by theta, at every dbar, with probes that meet the ship's own water all the way down.
 layers = [(pressure, 4, 34.5, "111") for pressure in range(0, 6000, 2)]
 by_theta = {path: fake_argo.profile_file(probe, 1, "R", longitude, layers) for path, probe, longitude in near}
 start = time.monotonic()
