@@ -41,6 +41,7 @@ Each run reads the archive's whole index, which is about 300 MB, and saves nothi
 | `--min-levels` | 5 | The fewest common levels that give an offset |
 | `--match` | `pressure` | What salinity is matched by: `pressure`, or `theta` for potential temperature |
 | `--max-shift` | 250 | With `--match theta`, how far in dbar a match may be from the probe's level |
+| `--exclude` | | A profile's file to leave out. It may be given many times |
 
 It exits with 0 if the report is complete, even if it found nothing. It exits with 1 if the report is marked INCOMPLETE, because a profile or a line of the index couldn't be fetched or read, with 2 for bad options or stations, and with 3 if it couldn't get the index or write the report. A file that's named as reviewed, but whose own mode is R or A, is one that couldn't be read, and its preliminary edition doesn't count in its place.
 
@@ -53,6 +54,23 @@ Damage that leaves a file well formed isn't noticed, since there's no checksum. 
 There are two limits on choosing among a profile's files:
 - If its review is in another folder, and that path in the index can't be read, the preliminary profile still counts. The report is then INCOMPLETE.
 - A later copy that's far away doesn't cancel a nearby one. So a profile whose position was since corrected in another folder can still count, with no warning.
+
+### Leaving out a bad file
+A file can be plainly bad although its flags are good, as when a sensor was fouled for one cycle. Leave it out with `--exclude`, once for each file, with either way of matching:
+
+    out/floats ship.csv --exclude R5900001_002.nc --exclude aoml/5900002/profiles/D5900002_001.nc
+
+The name is matched exactly, so R5900001_002.nc doesn't cover the descending R5900001_002D.nc. You may paste it with its folders, which are ignored, so it names that file in every folder. A wildcard, a list or anything else that couldn't be a profile's file name exits with 2.
+
+An excluded file isn't downloaded, and doesn't make the report INCOMPLETE. It's listed under Rejected as `left out by --exclude`, and its profile still counts as found. Everything else is worked out from the files that remain. A name that leaves nothing out doesn't change the exit code, but the summary says:
+
+    Found nothing to exclude for R5900001_020.nc.
+
+A profile's two editions have different names:
+- **Excluding a preliminary file doesn't exclude its review,** which counts once the archive has it.
+- **Excluding a review doesn't bring its preliminary edition back,** so that profile gives no offset. If the index doesn't list the review, the archive is only asked whether it exists, by a HEAD request. Unless the answer is 404, the review is listed as left out, and the preliminary file as set aside.
+
+If the archive redirects another file to an excluded name, what arrives isn't read, and that other file is unavailable.
 
 ### Matching salinity by potential temperature
 The ocean lifts and sinks its layers between two casts, so equal pressures hold different water, and a sound probe can look off in salinity. Each layer keeps its potential temperature (θ). So use `--match theta` to judge a probe's salinity where θ changes steadily with depth, above all if the temperature offsets hint at such heave. It needs good temperatures from both the ship and the probe, and is refused if no station has a good temperature and salinity at one pressure.
@@ -103,15 +121,17 @@ Proved, for every input, each with the place where its proof stops:
 - **Offsets.** A pairing's offset is a median of probe minus ship, over exactly the deep levels at which both it and one station have a value. With theta, salinity's is over exactly the levels that have a match.
 - **Matches by θ.** A level has a match exactly if the probe has both quantities there, and the ship met its θ within `--max-shift`: at a deep pressure with a good reading of both, or between two neighbouring ones that are no further apart than `--max-gap`. The match is the nearest such place, or the shallower of two, with its salinity and pressure linear in θ and halves rounded to even. So it's deep on both sides, and neither side is in an oversized gap or beyond the measured depths. θ comes only from unflagged readings. This takes the formula for θ as given.
 - **Range.** A probe's range is its highest salinity offset minus its lowest, and it has one exactly if it has two offsets.
-- **Incomplete reports.** If the date that was read from a damaged line of the index is too far from every station's time, the report says "Passed over". If any other line was damaged, or a profile couldn't be fetched or read, the report says INCOMPLETE, and the exit code isn't 0. Noticing the damage, reading a damaged line's date, and the counts and line numbers that are printed are only tested.
+- **Excluded files.** A file with an excluded name is never paired, so it's in no offset, and is never counted as unavailable. No other file gets the verdict of excluded. The only request for one is a HEAD, for an unlisted review. Reading a name from the option, and redirects, are only tested.
+- **Nothing is dropped.** Every nearby file in the index is paired, or has a row for Rejected, where an excluded file's reason is `left out by --exclude`. Printing each row once, and the "Found nothing to exclude" lines, are only tested.
+- **Incomplete reports.** If the date that was read from a damaged line of the index is too far from every station's time, the report says "Passed over". If any other line was damaged, or a file that isn't excluded couldn't be fetched or read, the report says INCOMPLETE, and the exit code isn't 0. Noticing the damage, reading a damaged line's date, and the counts and line numbers that are printed are only tested.
 
 Only tested:
 - The great-circle formula, against known distances and against the chord through the Earth.
 - The formula for θ, against its published check values.
-- Spread and shift, the refusals of `--match` and `--max-shift`, and which of two places is the match if their pressures round to the same.
+- Spread and shift, the refusals of `--match`, `--max-shift` and `--exclude`, and which of two places is the match if their pressures round to the same.
 - Parsing the ship's file, the index and NetCDF, which includes times, rounding, the range of possible numbers, and depths in metres. So is that a probe's good position is kept.
 - That the whole index is read or else refused, and that a download asks for the right path.
-- That the latest nearby copy of a file is the one used, and the first of several good readings at one pressure.
+- That the latest nearby copy that isn't excluded is the one used, and the first of several good readings at one pressure.
 - That the options and the ship's stations are passed on as they were read, the report's tables, and which exit code is given. A simulation tries the whole command under failures of the network.
 
 test/model.py and test/model_theta.py compare the built program with plain models on random profiles, and test/transfer.py runs it at full size. **It hasn't been run against the real archive,** since it was written offline. The tests' files are made up, to follow Argo's format.
