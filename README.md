@@ -109,29 +109,29 @@ A profile that gets no salinity offset is tried against every station in reach. 
 - Any other column is refused, so that a misspelled flag column isn't ignored.
 
 ## What's proved, and what's tested
-Proved, for every input, each with the place where its proof stops:
-- **Near.** A profile is found exactly if the index puts one of its files within reach of some station, in both distance and time, not counting a preliminary edition whose review the index names. This starts from the index's lines as they were parsed, and takes the great-circle formula as given.
-- **The date line.** A longitude such as 190 gives the same place as -170, if it has at most nine decimal places. Turning the globe changes no distance, so the date line is like any other meridian. This starts from the number, and not its text.
-- **Editions.** A preliminary edition never gets an outcome if any line of the index names its review, near or far, whole or damaged. Otherwise it's used only if asking for the review gave a 404, beside it and each of its copies. It's only called replaced if its review is in the index or was read. A file that's named as reviewed is paired only if its own mode is D, as the NetCDF reader gives it. Reading a file's name from a line, and finding the copies, are only tested.
-- **Once each.** Every profile that's found gets exactly one outcome, which is the verdict on the download for that profile. A probe's offset is a median of its own pairings' offsets, and its count is the number of those. No two of them are editions or copies of one profile.
-- **Pairing.** A profile whose file is read is paired exactly if it has a position, and a station in reach shares enough levels with it. That station is the nearest such, to the metre, then the closest in time, then the first. With theta, those that give a salinity offset come before all that don't, and both offsets are from the one station. Otherwise the reason for rejecting it is true.
-- **A probe's flags.** Every reading that's used is flagged 1 or 2 in the file, as is its pressure, in the raw or adjusted variables as the file's mode says. No depth that has such a reading is lost, unless its numbers are impossible. A time or position that's flagged anything but 1, 2 or 5 is never used. This starts from the variables as the NetCDF reader gives them.
-- **The ship's flags.** Every reading that's used comes from a row of its own station, where its flag and its pressure's or depth's are blank, 1 or 2. No depth is lost once a good reading has been read there. That every row and quantity gets read is only tested.
-- **Gaps.** There's a value at a depth exactly if there's a good reading there, or one on each side, no further apart than the limit. It's that reading, or is on the line between its two neighbours.
-- **Offsets.** A pairing's offset is a median of probe minus ship, over exactly the deep levels at which both it and one station have a value. With theta, salinity's is over exactly the levels that have a match.
-- **Matches by θ.** A level has a match exactly if the probe has both quantities there, and the ship met its θ within `--max-shift`: at a deep pressure with a good reading of both, or between two neighbouring ones that are no further apart than `--max-gap`. The match is the nearest such place, or the shallower of two, with its salinity and pressure linear in θ and halves rounded to even. So it's deep on both sides, and neither side is in an oversized gap or beyond the measured depths. θ comes only from unflagged readings. This takes the formula for θ as given.
-- **Range.** A probe's range is its highest salinity offset minus its lowest, and it has one exactly if it has two offsets.
-- **Excluded files.** A file with an excluded name is never paired, so it's in no offset, and is never counted as unavailable. No other file gets the verdict of excluded. The only request for one is a HEAD, for an unlisted review. Reading a name from the option, and redirects, are only tested.
-- **Nothing is dropped.** Every nearby file in the index is paired, or has a row for Rejected, where an excluded file's reason is `left out by --exclude`. Printing each row once, and the "Found nothing to exclude" lines, are only tested.
-- **Incomplete reports.** If the date that was read from a damaged line of the index is too far from every station's time, the report says "Passed over". If any other line was damaged, or a file that isn't excluded couldn't be fetched or read, the report says INCOMPLETE, and the exit code isn't 0. Noticing the damage, reading a damaged line's date, and the counts and line numbers that are printed are only tested.
+These rules are proved for every input. The proofs start after the options and the files have been parsed, and stop before the report's tables are printed. Both of those ends are only tested.
+- **Near.** A profile is found exactly if the index puts one of its files within reach of some station, in both distance and time. A preliminary file doesn't count for this if the index names its review.
+- **The date line.** It's like any other meridian, and changes no distance. A longitude such as 190 is the same place as -170, if it has at most nine decimal places.
+- **Editions.** A preliminary file is never used if any line of the index names its review, near or far, whole or damaged. Otherwise it's used only if the archive answered 404 for the review, in its own folder and that of each nearby copy. It counts as replaced only if its review is in the index or was read. A file that's named as reviewed is paired only if its own mode is D.
+- **Once each.** Every profile that's found is paired or rejected just once. A probe's offset is a median of its own pairings' offsets, and its count is the number of those. No two of them are editions or copies of one profile.
+- **Pairing.** A profile whose file is read is paired exactly if it has a usable time and position, and a station in reach shares enough levels with it. The station is the nearest such, to the metre, then the closest in time, then the first in the ship's file. With theta, those that give a salinity offset come before all that don't. Both offsets are from that one station. If no station will do, the reason for rejecting the profile is true.
+- **A probe's flags.** Every reading that's used is flagged 1 or 2, as is its pressure, and is raw or adjusted as the file's mode says. No depth that has such a reading is lost, unless its numbers are impossible. A time or position that's flagged anything but 1, 2 or 5 is never used.
+- **The ship's flags.** Every reading that's used comes from a row of its own station, where its flag, and that of its pressure or depth, is blank, 1 or 2. No depth is lost once a good reading has been read there.
+- **Gaps.** There's a value at a depth exactly if there's a good reading there, or one on each side, no further apart than `--max-gap`. It's that reading, or is on the line between its two neighbours.
+- **Offsets.** A pairing's offset is a median of probe minus ship, over exactly the deep levels at which both the profile and its station have a value. With theta, salinity's is over exactly the levels that have a match.
+- **Matches by θ.** A level has a match exactly if the probe has both quantities there, and the ship met its θ within `--max-shift`. That has to be at a deep pressure with a good reading of both, or between two neighbouring ones no further apart than `--max-gap`, where salinity and pressure are linear in θ. The match is the nearest such place, or the shallower of two. So it's deep on both sides, uses no flagged reading, and is never in an oversized gap or beyond the measured depths.
+- **Range.** A probe's range is its highest salinity offset minus its lowest, and it has one exactly if it has at least two offsets.
+- **Excluded files.** A file with an excluded name is never paired, so it's in no offset, and it's never counted as unavailable. No other file is excluded. The only direct request for one is a HEAD, for an unlisted review. A redirect can still fetch one, and it's only tested that its readings then don't count.
+- **Nothing is dropped.** Every file that a readable line of the index puts near a station is paired or rejected. If it's excluded, the reason is `left out by --exclude`.
+- **Incomplete reports.** If a damaged line of the index is dated too far from every station's time, the report says "Passed over". If any other line is seen to be damaged, or a file that isn't excluded couldn't be fetched or read, the report says INCOMPLETE, and the exit code isn't 0.
 
 Only tested:
-- The great-circle formula, against known distances and against the chord through the Earth.
-- The formula for θ, against its published check values.
-- Spread and shift, the refusals of `--match`, `--max-shift` and `--exclude`, and which of two places is the match if their pressures round to the same.
-- Parsing the ship's file, the index and NetCDF, which includes times, rounding, the range of possible numbers, and depths in metres. So is that a probe's good position is kept.
-- That the whole index is read or else refused, and that a download asks for the right path.
-- That the latest nearby copy that isn't excluded is the one used, and the first of several good readings at one pressure.
-- That the options and the ship's stations are passed on as they were read, the report's tables, and which exit code is given. A simulation tries the whole command under failures of the network.
+- **Parsing the options,** which includes the names for `--exclude` and every refusal, and that the options and the ship's stations are passed on as they were read.
+- **Parsing the ship's file, the index and NetCDF.** That includes times, rounding, the range of possible numbers and depths in metres, and that no row of the ship's, or good position of a probe's, is missed. It also includes noticing a damaged line, and reading its date and its file's name.
+- **Printing:** that the tables show each row once, with the right numbers and the right words for its reason. It also covers the summary's counts and line numbers, the "Found nothing to exclude" lines, and which exit code is given.
+- **The median of an even number of offsets,** as for a probe with two profiles. It's proved to be no lower or higher than the middle two, but only tested to be halfway.
+- **The formulas** for distance, θ, spread and shift. Distance is tested against known distances and the chord through the Earth, and θ against its published check values.
+- **Fetching:** that the whole index is read or else refused, and that a download asks for the right path.
+- **Which of several is used:** the latest nearby copy that isn't excluded, the first good reading at one pressure, and the upper of two matches whose pressures round to the same.
 
-test/model.py and test/model_theta.py compare the built program with plain models on random profiles, and test/transfer.py runs it at full size. **It hasn't been run against the real archive,** since it was written offline. The tests' files are made up, to follow Argo's format.
+A simulation tries the whole command under failures of the network. test/model.py and test/model_theta.py compare the built program with plain models on random profiles, and test/transfer.py runs it at full size. **It hasn't been run against the real archive,** since it was written offline. The tests' files are made up, to follow Argo's format.
