@@ -53,3 +53,36 @@ README.md or NOTES.md names each of these, and each was seen. The first six exit
 - **Excluding a file doesn't always clear INCOMPLETE.** It stays if the file's own line of the index is damaged, when the report also says "Found nothing to exclude", or if asking for its review gives a 403.
 
 Also seen: when the archive gave a 503 for each of 500 profiles, the run took 200 s to print its INCOMPLETE report.
+
+## 2027-01-08, at b143ac6
+This second review looked where the first didn't. There are two more bugs, and both need a damaged or odd mirror. The code hasn't changed, so the five above are still open.
+
+### What was tried
+All of it used the built program and a made-up archive on the loopback address.
+- 400 random cruises by pressure, against a separate model, at both poles, the equator, Greenwich and the date line. They had up to eight stations, depths in metres, time zones, flags on both sides, files of several profiles, and odd limits. All 697 pairings agreed.
+- 31 ways to write a time, and ship's files with repeated columns, uneven rows, decimal commas, stray quotes, other encodings and an upcast. Options came before the file, and twice.
+- Profiles with 64-bit offsets, other formats, missing variables, NaN, reversed levels and extreme times. Nothing panicked.
+- An index with CRLF, a byte order mark or hostile paths, one that was doubled, and one that was rewritten between attempts. Blocks of zero bytes were put in the index and in a profile.
+- HTTPS, an archive below a path, kept-alive connections, resets, chunks, broken gzip, Retry-After, chains of redirects, signals in mid-download and a full disk.
+- 20,000 nearby profiles with a copy each, 5,000 stations, and a ship's file of 2.5 million rows. Each took under 10 s.
+
+### Bugs, worst first
+Each starts from the first review's cruise.
+
+1. **A block of zero bytes in the index can hide nearby profiles, with no warning.** A mirror's interrupted download or a crash can leave such a block.
+   - Input: the index lists R5900001_001.nc, R5900001_002.nc, cycles 1 to 60 of a far probe 5900009, and D5900002_001.nc. Everything from after the second line's `aoml/` up to `/profiles/D5900009_050.nc` is overwritten with zero bytes, 4,609 in all.
+   - Right: INCOMPLETE, by rule 7 of NOTES.md. README.md excuses damage that leaves the index well formed, such as a line that broke off in its path. But no well-formed path has thousands of zero bytes in it.
+   - Seen: "Found 2 profiles", and exit 0, with no word of the damage. With one aligned block of 4,096 zeros over that file's line, 97 of 600 random indexes passed in silence like this.
+   - It can also break rule 1. When the zeros covered the line of csiro/5900001/profiles/D5900001_002.nc, the fouled preliminary file counted, in a complete report. Probe 5900001's salinity was -0.0390, where the review gives +0.0020.
+2. **An excluded file's readings can count through a redirect.**
+   - Input: `--exclude R5900001_002.nc`. The index also lists R5900001_2.nc in that folder, which redirects to R5900001_002.nc, which redirects to /blobs/1, where its bytes are. A single redirect to `R5900001%5F002.nc` does the same.
+   - Right: +0.0020 for probe 5900001's salinity, as a plain redirect gives. That's rule 12, and README.md says that what arrives by a redirect to an excluded name isn't read.
+   - Seen: the excluded file is fetched and paired, the offset is -0.0390, and the exit code is 0.
+
+### Known gaps, for the owner to decide
+Each follows from a rule in README.md or NOTES.md, was seen, and exits with 0.
+- **A line that's "passed over" can hide nearby profiles.** If a block of zeros starts in one line's longitude and ends in a later line's, what's left has eight fields and the first line's date. The report said "Passed over 1 damaged line of the index, dated outside the search", and two nearby profiles were lost. That was 12 of the 600 indexes.
+- **Zeros in a profile's file pass for salinities,** since 0 is in the allowed range. With the last 2,048 bytes of its salinities zeroed, a reviewed profile gave an offset of -34.5000.
+- **A profile's file whose end is zeros passes for flagged.** It loses levels, or is rejected with "all of its readings are flagged or missing", though a zero byte is no Argo flag. The report is complete.
+
+Also seen: `http_proxy` is ignored, so the program can't be used where a proxy is the only way out. And the first line can mix two styles, as in "Found 5,000 profiles … and paired 5000".
