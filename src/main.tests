@@ -794,3 +794,52 @@ test "whatever fails, neither edition counts once an unlisted review is excluded
       ]
   })
 }
+
+// The fouled file's line, amid those of a far probe's 60 cycles.
+fn amid_far_lines(fouled_line: Text) -> Text {
+  var lines: List<Text> = List.filled_by(60, at => {
+    path = "aoml/5900009/profiles/D5900009_{(at + 1).zero_pad(3)}.nc"
+    "{path},20090301000000,40.000,-20.125,A,846,AO,20240601000000"
+  })
+
+  lines.insert(30, fouled_line)
+  lines.join("\n")
+}
+
+// Where `mark` starts, in the first line that has `name`.
+fn place_in(text: Str, name: Str, mark: Str) -> Size {
+  start = text.find_bytes(name) else panic("it's listed")
+  start + (text[start..].find_bytes(mark) else panic("it's in that line"))
+}
+
+fn zeroed(text: Str, start: Size, end: Size) -> Text {
+  "{text[..start]}{"\0".repeat(end - start)}{text[end..]}"
+}
+
+test "damage that hides a nearby profile's line makes the report incomplete" {
+  with_fouled_file(() => {
+    text = amid_far_lines(Peers.lines[1])
+    (first, last) = ("aoml/5900009/profiles/D5900009_001", "aoml/5900009/profiles/D5900009_050")
+    (damaged, number) = each(
+      (zeroed(text, place_in(text, fouled_path, "5900001"), place_in(text, last, "/profiles")), 34),
+      (zeroed(text, place_in(text, first, ".125"), place_in(text, last, ".125")), 4),
+      (zeroed(text, place_in(text, first, "A,846"), place_in(text, last, ",846")), 4),
+      (text.replace("{Peers.lines[1]}\n", "aoml/5900001/profile"), 34),
+    )
+    Peers.lines[1] = damaged
+    outcome = floats()
+    expect outcome.stdout.starts_with("Found 2 profiles")
+    expect warnings(outcome)
+      == (1, "INCOMPLETE: 1 line of the index couldn't be read, starting with line {number}.")
+  })
+}
+
+test "a review replaces its preliminary edition if zeros or another line come right after its path" {
+  with_station_a(() => {
+    rest = each("\0\0\0,AO,20240601000000", damaged_line().replace("1799", "17"))
+    Peers.lines.push("csiro/5900001/profiles/{review_name}{rest}")
+    outcome = floats()
+    expect warnings(outcome) == (1, incomplete_at_line_5)
+    expect outcome.stdout.contains("aoml/R5900001_001.nc  replaced by its reviewed edition")
+  })
+}
