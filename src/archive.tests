@@ -183,3 +183,39 @@ test "an excluded review that isn't listed is only looked for, and only a 404 ru
   expect download_without("D7_001.nc", "R7_001.nc", [web.reply(404), web.reply(200, "r")])
     == (:bytes(['r']), "HEAD D7_001.nc, GET R7_001.nc")
 }
+
+// Six reviews, of which the even ones are nearby and the rest from another year.
+fn six_reviews() -> List<Text> {
+  List.filled_by(6, cycle => {
+    near = line("D7_00{cycle}.nc", "180")
+    if cycle % 2 == 0 { near } else { near.replace("20240305", "20090305") }
+  })
+}
+
+// Searches what's left of those, along with their preliminary editions in another folder.
+fn expect_damage_is_seen(left: Text) {
+  preliminaries = List.filled_by(6, cycle => line("R7_00{cycle}.nc", "180").replace("aoml", "bodc"))
+  with Http = web.FakeHttp { replies: [web.reply(200, index_of(preliminaries) + left)] } {
+    found = archive().search(date_line())
+    expect found.damaged_lines.size == 1 and found.passed_over.is_empty()
+    for cycle in 0..6 {
+      is_replaced = found.choice.replaced.any(entry => entry.id.cycle == cycle)
+      expect is_replaced == left.contains("/D7_00{cycle}.nc")
+    }
+  }
+}
+
+test "any block of zeros is seen, and each review that's left still replaces" (at: u16, size: u16) {
+  whole = six_reviews().join("\n") + "\n"
+  start = at % whole.size
+  end = start + 1 + size % (whole.size - start)
+  expect_damage_is_seen(whole[..start] + "\0".repeat(end - start) + whole[end..])
+}
+
+test "a line that broke off after its first folder is seen, whichever line it ran into" {
+  lines = six_reviews()
+  (broken, next) = each((0, 1), (1, 2), (0, 3), (1, 5))
+  cut = each("aoml/".size..lines[broken].cut_last(',').0.size)
+  left = lines[..broken] + [lines[broken][..cut] + lines[next]] + lines[next + 1..]
+  expect_damage_is_seen(left.join("\n") + "\n")
+}

@@ -37,6 +37,11 @@ pub type Line = whole(Listing) | damaged(named: List<Entry>, date: Moment?)
 
 // `has_ending` is false if the index stops without a line break after this line.
 pub fn read_line(line: [u8], has_ending: Bool = true) -> Line {
+  // A line is only believed, even for its date, if nothing shows that it swallowed others.
+  claim if result is :whole(_) | :damaged(_, some(_)) {
+    not line.has(0) and line.cut(',').0.count(byte => byte == '/') <= 3
+  }
+
   // A line that's cut off after its last comma would pass for one whose date_update is blank.
   is_cut_off = not has_ending and line.ends_with(",")
   if not is_cut_off and line.utf8() is some(text) and parse_line(text) is some(listing) {
