@@ -18,6 +18,7 @@
 11. No match by θ crosses an oversized gap, or goes beyond the measured depths.
 12. An excluded file's readings affect no offset.
 13. No nearby file is left out without the report saying so.
+14. An index that's seen to have damage that may hide a nearby profile never gives a complete report.
 
 ## Other rules
 SPEC.md is a brief. The owner has decided these:
@@ -37,7 +38,8 @@ SPEC.md is a brief. The owner has decided these:
 - Distances to stations are compared in whole metres.
 - If a review is in another folder, and its path in the index can't be read, its preliminary edition still counts, in an INCOMPLETE report.
 - A later copy that's far away doesn't cancel a nearby one.
-- A damaged line of the index is passed over if it has exactly eight fields and a line break, its path and date can be read, and that date is more than `--days` from every station's time. The report counts such lines apart from those that make it INCOMPLETE.
+- A line below the index's header is unreadable if it has a zero byte anywhere, or if its path has more than three folders. It's never passed over, whatever its date. A review whose path can be read in it still replaces the preliminary edition.
+- Any other damaged line of the index is passed over if it has exactly eight fields and a line break, its path and date can be read, and that date is more than `--days` from every station's time. The report counts such lines apart from those that make it INCOMPLETE.
 - `--exclude` names a file exactly, in every folder. That file isn't downloaded, and doesn't make the report INCOMPLETE. Wherever the search finds it, it's rejected as "left out by --exclude", in place of any other reason, and its profile still counts as found.
 - Each name that leaves nothing out gets one "Found nothing to exclude" line, in the order given, just before any INCOMPLETE line. A name that no profile's file could have is refused before the archive is called.
 
@@ -45,6 +47,7 @@ These were decided here:
 - A profile is one probe's cycle in one direction, so a descending profile counts apart from the ascending one.
 - The reviewed edition is asked for even if the index lists only the preliminary one, beside each of its nearby copies. If the review is unusable, can't be fetched or has moved out of reach, the preliminary edition still doesn't count.
 - A line of the index that can't be read finds no profile. But if a reviewed file's path can still be read in it, that replaces the preliminary edition, even if the line is passed over.
+- A path has as many folders as slashes. In a line with zeros or too many folders, a path can be read wherever a slash is followed by a profile's file name.
 - A line whose path has bytes that aren't UTF-8 is never passed over, though a review's name in it still replaces the preliminary edition.
 - If the index lists nearby copies of one edition under several paths, the one that was updated last is used. A blank date_update counts as the oldest, and any other that isn't a time makes its line unreadable.
 - Only a file's first profile is read, which is Argo's primary sampling.
@@ -62,7 +65,7 @@ These were decided here:
 - Of two places with a level's θ whose pressures round to the same, the upper one is the match.
 - Spread is measured from the offset as it's printed. Shift is the exact median, rounded once to whole dbar, with halves to even.
 - A call is tried up to four times, and four profiles are fetched at once. Redirects are followed only inside the archive's URL.
-- An index that's sent with neither a length nor chunks is refused, since it could be cut short unnoticed. So is one with a line of over a megabyte.
+- An index that's sent with neither a length nor chunks is refused, since it could be cut short unnoticed. So is one with a line of over a megabyte, even of zeros.
 - Excluding a preliminary file doesn't exclude its review, which is still asked for, and counts.
 - An excluded review that the index doesn't list is taken to exist unless a HEAD for it gives a 404. Its preliminary edition is then set aside, and the report is complete.
 - If a profile's copies have different names, such as R7_2.nc and R7_002.nc, one that isn't excluded is used.

@@ -45,11 +45,11 @@ Each run reads the archive's whole index, which is about 300 MB, and saves nothi
 
 It exits with 0 if the report is complete, even if it found nothing. It exits with 1 if the report is marked INCOMPLETE, because a profile or a line of the index couldn't be fetched or read, with 2 for bad options or stations, and with 3 if it couldn't get the index or write the report. A file that's named as reviewed, but whose own mode is R or A, is one that couldn't be read, and its preliminary edition doesn't count in its place.
 
-A damaged line of the index doesn't make the report INCOMPLETE if its date is more than `--days` from every station's time. It has to have exactly eight fields and a line break, and a path and a date that can be read. A review that it names still replaces its preliminary edition, and the report's summary says:
+A line of the index that has a zero byte, or more than three folders in its path, always makes the report INCOMPLETE, since it may hide other lines. Any other damaged line doesn't, if its date is more than `--days` from every station's time. It has to have exactly eight fields and a line break, and a path and a date that can be read. A review that a damaged line names still replaces its preliminary edition. Of the lines that leave it complete, the report's summary says:
 
     Passed over 2 damaged lines of the index, dated outside the search, starting with line 5.
 
-Damage that leaves a file well formed isn't noticed, since there's no checksum. Examples are a mirror's index that lacks its last lines, a line that broke off in its path and ran into the next, and a ship's file that's cut off in its last number.
+Damage that leaves a file well formed isn't noticed, since there's no checksum. Examples are a mirror's index that lacks its last lines, a line that broke off before its first slash and ran into the next, and a ship's file that's cut off in its last number.
 
 There are two limits on choosing among a profile's files:
 - If its review is in another folder, and that path in the index can't be read, the preliminary profile still counts. The report is then INCOMPLETE.

@@ -42,6 +42,12 @@ pub fn read_line(line: [u8], has_ending: Bool = true) -> Line {
     not line.has(0) and line.cut(',').0.count(byte => byte == '/') <= 3
   }
 
+  if is_garbled(line) {
+    // A path may be followed by zeros or by another path, in place of its comma.
+    named = up_to_each_nc(line.utf8_lossy()).filter_map(path => parse_path(path, updated: ""))
+    return :damaged(named, none)
+  }
+
   // A line that's cut off after its last comma would pass for one whose date_update is blank.
   is_cut_off = not has_ending and line.ends_with(",")
   if not is_cut_off and line.utf8() is some(text) and parse_line(text) is some(listing) {
@@ -53,6 +59,21 @@ pub fn read_line(line: [u8], has_ending: Bool = true) -> Line {
   :damaged(named, date_of_damaged(line, has_ending))
 }
 
+// An Argo path is a data centre, a probe and "profiles", and then the file's name.
+const max_folders = 3
+
+// Zeros may cover any number of lines, and extra folders show that a line broke off in its path and
+// ran into another. What's left can pass for one line.
+fn is_garbled(line: [u8]) -> Bool {
+  line.has(0) or line.cut(',').0.count(byte => byte == '/') > max_folders
+}
+
+// Cuts text after each ".nc", and drops what follows the last.
+fn up_to_each_nc(text: Str) -> List<Text> {
+  pieces = text.split_text(".nc")
+  pieces[..pieces.size - 1].map(piece => "{piece}.nc")
+}
+
 // A line that was cut off, or ran into another, may hide profiles of any date, so it has none.
 fn date_of_damaged(line: [u8], has_ending: Bool) -> Moment? {
   if not has_ending { return none }
@@ -61,7 +82,7 @@ fn date_of_damaged(line: [u8], has_ending: Bool) -> Moment? {
   parse_time(try date.utf8())
 }
 
-// Returns none if the line is damaged.
+// Returns none if the line's fields aren't those of a listing.
 pub fn parse_line(line: Str) -> Listing? {
   [path, date, north, east, _, _, _, updated] = line.split(',').list() else return none
   if not updated.is_empty() and parse_time(updated) is none { return none }

@@ -74,7 +74,7 @@ test "a position that's written out is a place, or a fill value, or else damage"
   }
 }
 
-test "a damaged line keeps its date, whatever is in its other six fields" (others: [List<u8>; 6]) {
+test "a damaged line keeps its date, unless a zero is in its other fields" (others: [List<u8>; 6]) {
   var line = concat([file, ",19970729200300"])
   for field in others {
     line += concat([",", field.filter(byte => byte is not ',' | '\n')])
@@ -82,7 +82,8 @@ test "a damaged line keeps its date, whatever is in its other six fields" (other
 
   // No time of update ends like this, so the line is always damaged.
   line.push(each('x', 0xff))
-  expect read_line(line) is :damaged(_, date) and date == time.parse("1997-07-29T20:03:00Z")
+  expected = if line.has(0) { none } else { time.parse("1997-07-29T20:03:00Z") }
+  expect read_line(line) is :damaged(_, date) and date == expected
 }
 
 test "a damaged line has no date without eight fields, a path, a time and a line break" {
