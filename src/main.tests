@@ -843,3 +843,23 @@ test "a review replaces its preliminary edition if zeros or another line come ri
     expect outcome.stdout.contains("aoml/R5900001_001.nc  replaced by its reviewed edition")
   })
 }
+
+test "a list of paths in one --exclude is refused before the archive is called" {
+  other = "aoml/5900002/profiles/D5900002_001.nc"
+  lists: List<Text> = [
+    "{fouled_path}|{other}",
+    "{fouled_path}{other}",
+    "\"{fouled_path}\",{other}",
+    "R5900001_002D.nc:{other}",
+  ]
+  with_fouled_file(() => {
+    for list in lists {
+      outcome = floats("--exclude '{list}'")
+      expect (outcome.exit_code, outcome.stdout) == (2, "") and outcome.stderr.contains("--exclude")
+    }
+
+    expect Peers.calls == 0
+    expect run_command("ship.csv --exclude argo.ncdf/dac/{fouled_path} --archive argo-mirror")
+      == CommandResult { exit_code: 2, stderr: "floats: --archive isn't an http or https URL\n" }
+  })
+}
