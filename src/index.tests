@@ -117,3 +117,20 @@ test "a list isn't a name, with or without folders" {
 }
 
 expect parse_name(each("", "r7_001.nc", "BR7_001.nc", "R7_001.nc ", "R7_001.nc/")) is none
+
+data FileName { edition: Edition, probe: u32, cycle: u32, is_descending: Bool }
+
+fn FileName.text(self) -> Text {
+  "{@edition.letter}{@probe}_{@cycle}{if @is_descending { "D" } else { "" }}.nc"
+}
+
+test "two names are never taken for one, whatever is before and between them" (
+  before: Text,
+  first: FileName,
+  between: Text,
+  second: FileName,
+) {
+  folders = each("", "/", "aoml/7/profiles/", "https://www.ncei.example/R2_D2.ncdf/dac/")
+  expect parse_name("{folders}{second.text()}") == second.text()
+  expect parse_name("{before}{first.text()}{between}{folders}{second.text()}") is none
+}
