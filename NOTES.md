@@ -41,7 +41,7 @@ SPEC.md is a brief. The owner has decided these:
 - A line below the index's header is unreadable if it has a zero byte anywhere, or if its path has more than three folders. It's never passed over, whatever its date. A review whose path can be read in it still replaces the preliminary edition.
 - Any other damaged line of the index is passed over if it has exactly eight fields and a line break, its path and date can be read, and that date is more than `--days` from every station's time. The report counts such lines apart from those that make it INCOMPLETE.
 - `--exclude` names a file exactly, in every folder. That file isn't downloaded, and doesn't make the report INCOMPLETE. Wherever the search finds it, it's rejected as "left out by --exclude", in place of any other reason, and its profile still counts as found.
-- Each name that leaves nothing out gets one "Found nothing to exclude" line, in the order given, just before any INCOMPLETE line. A name that no profile's file could have is refused before the archive is called.
+- Each name that leaves nothing out gets one "Found nothing to exclude" line, in the order given, just before any INCOMPLETE line. A name that no profile's file could have is refused before the archive is called. So is one that holds more than one profile's file name, whatever joins them, even nothing.
 
 These were decided here:
 - A profile is one probe's cycle in one direction, so a descending profile counts apart from the ascending one.
@@ -71,4 +71,4 @@ These were decided here:
 - If a profile's copies have different names, such as R7_2.nc and R7_002.nc, one that isn't excluded is used.
 - A file that redirects to an excluded name is unavailable, and what arrived isn't read.
 - `--exclude` never changes how many profiles are found. A damaged line of the index is treated as ever, even if it names an excluded file.
-- A list of paths in one `--exclude` is refused, though all but its last name could pass for folders.
+- A name for `--exclude` is also refused if its folders have `.nc` just before a comma, a semicolon, white space or the last slash, since that may be a list with a misspelled name.

@@ -60,7 +60,7 @@ A file can be plainly bad although its flags are good, as when a sensor was foul
 
     out/floats ship.csv --exclude R5900001_002.nc --exclude aoml/5900002/profiles/D5900002_001.nc
 
-The name is matched exactly, so R5900001_002.nc doesn't cover the descending R5900001_002D.nc. You may paste it with its folders, which are ignored, so it names that file in every folder. A wildcard, a list or anything else that couldn't be a profile's file name exits with 2.
+The name is matched exactly, so R5900001_002.nc doesn't cover the descending R5900001_002D.nc. You may paste it with its folders, or as a whole URL. Those are ignored, so it names that file in every folder. A wildcard, a list however it's joined, or anything else that couldn't be a profile's file name exits with 2.
 
 An excluded file isn't downloaded, and doesn't make the report INCOMPLETE. It's listed under Rejected as `left out by --exclude`, and its profile still counts as found. Everything else is worked out from the files that remain. A name that leaves nothing out doesn't change the exit code, but the summary says:
 

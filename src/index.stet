@@ -123,11 +123,21 @@ pub fn parse_name(path: Str) -> Text? {
   entry = try parse_path("/{path}", updated: "")
 
   // In a list of paths, all but the last name would pass for folders.
+  if up_to_each_nc(entry.folder).any(ends_with_name) { return none }
+
+  // With the usual separators, a list can be told even if those names are misspelled.
   if entry.folder.split_in(list_separators).any(part => part.ends_with(".nc")) { return none }
   entry.name()
 }
 
 const list_separators = ascii_set(",; \t\r\n")
+
+// Whether text ends with a profile's file name, whatever comes just before that.
+fn ends_with_name(text: Str) -> Bool {
+  stem = text.trim_suffix("D.nc")  // That D is for descending, and starts no name.
+  start = stem.bytes.find_last_where(byte => byte is 'R' | 'D') else return false
+  parse_path("/{text[start..]}", updated: "") is not none
+}
 
 fn parse_time(digits: Str) -> Moment? {
   if digits.size != 14 { return none }
