@@ -9,6 +9,7 @@ import ./netcdf_writer
 shared type FakeArchive {
   lines: List<Text> = [],
   last_ending: Text = "\n",
+  index_answer: FakeResponse? = none,
   files: Map<Text, List<u8>> = Map(),
   redirects: Map<Text, Text> = Map(),
   calls: Int = 0,
@@ -19,9 +20,8 @@ FakeArchive is Peers {
   fn respond(edit self, request: PeerRequest) -> FakeResponse {
     @calls += 1
     match request.route {
-      ["GET", "ar_index_global_prof.txt"] => FakeResponse {
-        body: "# Title\n{index.header}\n{@lines.join("\n")}{@last_ending}",
-      }
+      ["GET", "ar_index_global_prof.txt"] => @index_answer
+        else FakeResponse { body: "# Title\n{index.header}\n{@lines.join("\n")}{@last_ending}" }
       ["GET", "dac", "aoml", name] | ["GET" | "HEAD", "dac", _, _, "profiles", name] => {
         @asked_for.add(name)
         if @redirects.get(name) is some(other) {
@@ -861,5 +861,16 @@ test "a list of paths in one --exclude is refused before the archive is called" 
     expect Peers.calls == 0
     expect run_command("ship.csv --exclude argo.ncdf/dac/{fouled_path} --archive argo-mirror")
       == CommandResult { exit_code: 2, stderr: "floats: --archive isn't an http or https URL\n" }
+  })
+}
+
+test "part of the index, with status 206, gives no report" {
+  with_fouled_file(() => {
+    body = "{index.header}\n{Peers.lines[0]}\n"
+    whole = "{index.header}\n{Peers.lines.join("\n")}\n"
+    range = "bytes 0-{body.size - 1}/{whole.size}"
+    Peers.index_answer = FakeResponse { status: 206, headers: [("Content-Range", range)], body }
+    stderr = "floats: can't get the archive's index: its status is 206, and not 200\n"
+    expect floats() == CommandResult { exit_code: 3, stderr }
   })
 }
