@@ -219,3 +219,15 @@ test "a line that broke off after its first folder is seen, whichever line it ra
   left = lines[..broken] + [lines[broken][..cut] + lines[next]] + lines[next + 1..]
   expect_damage_is_seen(left.join("\n") + "\n")
 }
+
+test "the index is searched only if its status is 200" {
+  status = u16(each(200..600))
+  reply = web.reply(status, index_of([line("R7_001.nc", "180")]))
+  with Http = web.FakeHttp { replies: List.filled(max_attempts, reply) } {
+    if status == 200 {
+      expect archive().search(date_line()).choice.chosen.size == 1
+    } else {
+      expect archive().search(date_line()) fails Unavailable(_)
+    }
+  }
+}
