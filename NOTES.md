@@ -18,7 +18,7 @@
 11. No match by θ crosses an oversized gap, or goes beyond the measured depths.
 12. An excluded file's readings affect no offset.
 13. No nearby file is left out without the report saying so.
-14. An index that's seen to have damage that may hide a nearby profile never gives a complete report.
+14. An index that's seen to be partial, or to have damage that may hide a nearby profile, never gives a complete report.
 
 ## Other rules
 SPEC.md is a brief. The owner has decided these:
@@ -38,6 +38,7 @@ SPEC.md is a brief. The owner has decided these:
 - Distances to stations are compared in whole metres.
 - If a review is in another folder, and its path in the index can't be read, its preliminary edition still counts, in an INCOMPLETE report.
 - A later copy that's far away doesn't cancel a nearby one.
+- If the index's final answer, after any redirects, has any status but 200, there's no report, and the exit code is 3.
 - A line below the index's header is unreadable if it has a zero byte anywhere, or if its path has more than three folders. It's never passed over, whatever its date. A review whose path can be read in it still replaces the preliminary edition.
 - Any other damaged line of the index is passed over if it has exactly eight fields and a line break, its path and date can be read, and that date is more than `--days` from every station's time. The report counts such lines apart from those that make it INCOMPLETE.
 - `--exclude` names a file exactly, in every folder. That file isn't downloaded, and doesn't make the report INCOMPLETE. Wherever the search finds it, it's rejected as "left out by --exclude", in place of any other reason, and its profile still counts as found.

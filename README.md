@@ -43,7 +43,7 @@ Each run reads the archive's whole index, which is about 300 MB, and saves nothi
 | `--max-shift` | 250 | With `--match theta`, how far in dbar a match may be from the probe's level |
 | `--exclude` | | A profile's file to leave out. It may be given many times |
 
-It exits with 0 if the report is complete, even if it found nothing. It exits with 1 if the report is marked INCOMPLETE, because a profile or a line of the index couldn't be fetched or read, with 2 for bad options or stations, and with 3 if it couldn't get the index or write the report. A file that's named as reviewed, but whose own mode is R or A, is one that couldn't be read, and its preliminary edition doesn't count in its place.
+It exits with 0 if the report is complete, even if it found nothing. It exits with 1 if the report is marked INCOMPLETE, because a profile or a line of the index couldn't be fetched or read, with 2 for bad options or stations, and with 3 if it couldn't get the index or write the report. An index that comes with any status but 200, such as 206 for a part of it, is refused. A file that's named as reviewed, but whose own mode is R or A, is one that couldn't be read, and its preliminary edition doesn't count in its place.
 
 A line of the index that has a zero byte, or more than three folders in its path, always makes the report INCOMPLETE, since it may hide other lines. Any other damaged line doesn't, if its date is more than `--days` from every station's time. It has to have exactly eight fields and a line break, and a path and a date that can be read. A review that a damaged line names still replaces its preliminary edition. Of the lines that leave it complete, the report's summary says:
 

@@ -63,6 +63,10 @@ fn Archive.search_once(self, region: Region) -> Found {
 
   request = web.Request { max_body: system.no_limit, decompress: true, max_redirects: 5 }
   var call = @client.open("/ar_index_global_prof.txt", request)
+  if call.response.status != 200 {
+    fail Unavailable { problem: "its status is {call.response.status}, and not 200" }
+  }
+
   found = search_index(region, @excluded, () => {
     var piece = List<u8>()
     if call.next(edit piece) { piece } else { none }
