@@ -213,7 +213,7 @@ const review_name = "D5900001_001.nc"
 
 // A dive near station A that's saltier by 0.02.
 fn dive_near_a(mode: Str) -> List<u8> {
-  even_near_a(argo_samples.dive(5_900_001, 1, mode), 4, 34.52)
+  netcdf_writer.encode(even_near_a(argo_samples.dive(5_900_001, 1, mode), 4, 34.52))
 }
 
 // Puts a dive across the date line from station A, at the same time, with these at every depth.
@@ -221,7 +221,7 @@ fn even_near_a(
   take dive: Map<Text, netcdf_writer.Row>,
   temperature: F64,
   salinity: F64,
-) -> List<u8> {
+) -> Map<Text, netcdf_writer.Row> {
   dive["JULD"] = :doubles([27_088])
   dive["LONGITUDE"] = :doubles([-179.9])
   for suffix in ["", "_ADJUSTED"] {
@@ -231,7 +231,7 @@ fn even_near_a(
     for name in ["PRES", "TEMP", "PSAL"] { dive["{name}{suffix}_QC"] = :chars("1".repeat(21)) }
   }
 
-  netcdf_writer.encode(dive)
+  dive
 }
 
 fn line_near_a(name: Str) -> Text {
@@ -633,7 +633,7 @@ fn publish_even(path: Str, mode: Str, temperature: F64, salinity: F64) {
   entry = index.parse_line(line)?.entry else panic("that's a line")
   var dive = argo_samples.dive(entry.id.probe, entry.id.cycle, mode)
   if entry.id.is_descending { dive["DIRECTION"] = :chars("D") }
-  Peers.files[entry.name()] = even_near_a(dive, temperature, salinity)
+  Peers.files[entry.name()] = netcdf_writer.encode(even_near_a(dive, temperature, salinity))
   Peers.lines.push_unique(line)
 }
 
@@ -784,7 +784,8 @@ test "a name that's only on damaged lines excludes nothing, which is said just b
 
 test "whatever fails, neither edition counts once an unlisted review is excluded" {
   with_fouled_file(() => {
-    Peers.files["D5900001_002.nc"] = even_near_a(argo_samples.dive(5_900_001, 2, "D"), 4.03, 34.42)
+    review = even_near_a(argo_samples.dive(5_900_001, 2, "D"), 4.03, 34.42)
+    Peers.files["D5900001_002.nc"] = netcdf_writer.encode(review)
     outcome = simulate(() => floats("--exclude D5900001_002.nc"))
     expect outcome.exit_code != 0 or outcome.stdout.contains("and paired 2.")
     expect outcome.stdout == ""
@@ -872,5 +873,50 @@ test "part of the index, with status 206, gives no report" {
     Peers.index_answer = FakeResponse { status: 206, headers: [("Content-Range", range)], body }
     stderr = "floats: can't get the archive's index: its status is 206, and not 200\n"
     expect floats() == CommandResult { exit_code: 3, stderr }
+  })
+}
+
+// What D5900002_001.nc holds.
+fn sound_review(temperature: F64 = 3.99) -> Map<Text, netcdf_writer.Row> {
+  even_near_a(argo_samples.dive(5_900_002, 1, "D"), temperature, 34.51)
+}
+
+test "a profile's file with zeros for its salinities or flags is unavailable" {
+  with_fouled_file(() => {
+    var bytes = netcdf_writer.encode(sound_review())
+    salinities = netcdf_writer.start_of(sound_review(), "PSAL_ADJUSTED")
+    (start, end) = each(
+      (salinities + 6 * 4, salinities + 21 * 4),
+      (netcdf_writer.start_of(sound_review(), "TEMP_ADJUSTED"), bytes.size),
+      (netcdf_writer.start_of(sound_review(), "PSAL_ADJUSTED_QC") + 10, bytes.size),
+    )
+    for at in start..end { bytes[at] = 0 }
+    Peers.files["D5900002_001.nc"] = bytes
+    outcome = floats()
+    expect warnings(outcome) == (1, "INCOMPLETE: 1 profile couldn't be fetched or read.")
+    expect outcome.stdout.starts_with("Found 3 ") and outcome.stdout.contains("and paired 2.")
+    expect outcome.stdout.contains("/D5900002_001.nc  unavailable: it's damaged")
+    expect not outcome.stdout.contains("\n5900002")
+  })
+}
+
+test "a level of fill values with zeros for flags isn't damage" {
+  with_fouled_file(() => {
+    var dive = sound_review()
+    for _, edit row in dive {
+      if edit row is :floats(numbers) { numbers.push(99_999) }
+      if edit row is :chars(flags) and flags.size == 21 { flags.add("\0") }
+    }
+
+    Peers.files["D5900002_001.nc"] = netcdf_writer.encode(dive)
+    expect floats("--exclude {fouled_name}") == CommandResult { stdout: report_without_fouled }
+  })
+}
+
+test "temperatures of 0 aren't damage" {
+  with_fouled_file(() => {
+    Peers.files["D5900002_001.nc"] = netcdf_writer.encode(sound_review(temperature: 0))
+    stdout = report_without_fouled.replace("-0.0100", "-4.0000")
+    expect floats("--exclude {fouled_name}") == CommandResult { stdout }
   })
 }

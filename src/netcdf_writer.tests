@@ -40,3 +40,10 @@ pub fn encode(variables: Map<Text, Row>) -> List<u8> {
   (header, body) = header_and_data(variables, header_and_data(variables, 0).0.size)
   header + body
 }
+
+// Where a variable's first row starts, in the file that `encode` gives.
+pub fn start_of(variables: Map<Text, Row>, name: Str) -> Size {
+  at = variables.keys().find_where(key => key == name) else panic("there's such a variable")
+  earlier = Map.of(variables.entry_list()[..at], variable => (variable.key, variable.value))
+  header_and_data(variables, 0).0.size + header_and_data(earlier, 0).1.size
+}
