@@ -69,6 +69,29 @@ spec fn has_good_fix(file: Dataset) -> Bool {
     and every flag in time_flags + position_flags { flag is '1' | '2' | '5' }
 }
 
+// Whether each of a variable's numbers has a flag that isn't a zero byte, or is the fill value.
+spec fn has_flags(file: Dataset, name: Str, flags_name: Str) -> Bool {
+  file.first_numbers(name) returns numbers
+    and file.first_chars(flags_name) returns flags
+    and flags.size == numbers.size
+    and every at, number in numbers { flags[at] != 0 or number == 99_999 }
+}
+
+// Whether nothing shows that zeros have overwritten a quantity's readings or their pressures.
+spec fn is_intact(file: Dataset, quantity: Quantity, is_adjusted: Bool) -> Bool {
+  (pressure, temperature, salinity) = if is_adjusted {
+    ("PRES_ADJUSTED", "TEMP_ADJUSTED", "PSAL_ADJUSTED")
+  } else {
+    ("PRES", "TEMP", "PSAL")
+  }
+
+  has_flags(file, pressure, "{pressure}_QC") and match quantity {
+    :temperature => has_flags(file, temperature, "{temperature}_QC")
+    :salinity => has_flags(file, salinity, "{salinity}_QC")
+      and every at: Size { good_number(file, salinity, "{salinity}_QC", at) != 0 }
+  }
+}
+
 // Whether a file's own mode says that it has been reviewed, whatever it's named.
 pub spec fn says_reviewed(bytes: [u8]) -> Bool {
   netcdf.open(bytes) returns file and file.first_chars("DATA_MODE") returns mode and mode == "D"
@@ -93,6 +116,13 @@ pub fn read(bytes: [u8], expected: ProfileId, edition: Edition) -> Dive {
       and file.first_chars("DATA_MODE") returns mode
       and result.is_adjusted == (mode != "R")
       and (result.fix is none or has_good_fix(file))
+  }
+
+  // Nothing is read from a file that shows damage by zeros.
+  claim if succeeds {
+    netcdf.open(bytes) returns file
+      and is_intact(file, :temperature, result.is_adjusted)
+      and if file.has("PSAL") { is_intact(file, :salinity, result.is_adjusted) }
   }
 
   file = netcdf.open(bytes)

@@ -86,3 +86,28 @@ test "damage causes no panic" (changes: List<(u16, u8)>) {
   for (at, byte) in changes { bytes[at % bytes.size] = byte }
   _ = read(bytes, ProfileId { probe: 7, cycle: 1 }, each(Edition.all)) catch Malformed(_) { return }
 }
+
+test "whichever reading has zeros, the file is refused just if that's used and can't be real" {
+  (mode, raw_name, suffix) =
+    (each("R", "A", "D"), each("PRES", "TEMP", "PSAL"), each("", "_ADJUSTED"))
+  (at, number, flag) =
+    (each(0, 2), each(0.0, 0.001, 30.0, 99_999.0), each("\0", "1", "2", "4", " "))
+  numbers = List.filled_by(3, level => if level == at { number } else { 30.0 })
+  flags = "1".repeat(at) + flag + "1".repeat(2 - at)
+  changes: [(Str, Row)] = [
+    ("{raw_name}{suffix}", :floats(numbers)),
+    ("{raw_name}{suffix}_QC", :chars(flags)),
+  ]
+  is_used = (mode == "R") == (suffix == "")
+  is_zeroed = match flag {
+    "\0" => number != 99_999
+    "1" | "2" => raw_name == "PSAL" and number == 0
+    else => false
+  }
+
+  if is_used and is_zeroed {
+    expect read_changed(mode, changes) fails e and e.problem.starts_with("it's damaged")
+  } else {
+    expect read_changed(mode, changes) succeeds
+  }
+}
