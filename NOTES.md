@@ -19,6 +19,7 @@
 12. An excluded file's readings affect no offset.
 13. No nearby file is left out without the report saying so.
 14. An index that's seen to be partial, or to have damage that may hide a nearby profile, never gives a complete report.
+15. A profile's file that's damaged by zeros, as defined below, affects no offset.
 
 ## Other rules
 SPEC.md is a brief. The owner has decided these:
@@ -34,6 +35,7 @@ SPEC.md is a brief. The owner has decided these:
 - `--max-shift` is refused without `--match theta`. That is refused if no station has a good temperature and salinity at one pressure, however shallow.
 - The typical offset is the median, of probe minus ship: first over a pairing's levels, and then over a probe's pairings.
 - A profile that has no review yet counts, so one median can mix raw and adjusted profiles. Each pairing says which it is.
+- A profile's file is damaged if a pressure, temperature or salinity has a zero byte for its flag, unless its number is the fill value 99999, or if a salinity flagged 1 or 2 is exactly 0. Only the first profile's are judged, raw or adjusted as its mode says. Such a file is unavailable, with a reason that says it's damaged.
 - A D file whose first profile's mode is R or A is unavailable, like any review that can't be read. An R file is preliminary in any mode.
 - Distances to stations are compared in whole metres.
 - If a review is in another folder, and its path in the index can't be read, its preliminary edition still counts, in an INCOMPLETE report.
@@ -55,6 +57,7 @@ These were decided here:
 - A profile in mode A or D uses its adjusted numbers and flags, and never falls back on the raw ones.
 - A probe's reading counts if it and its pressure are both flagged 1 or 2. Its time and position may also be flagged 5 (corrected), but not 8 (estimated, as under ice).
 - A number that seawater can't have is dropped from a probe's profile, and refused in the ship's file unless it's flagged. The ranges are -2.5 to 40 °C, a salinity of 0 to 42, and -5 to 12,000 dbar.
+- A salinity of 0 that's flagged 1 or 2 is damage whatever its pressure is, and however that's flagged.
 - Of several good readings at one pressure, the first counts.
 - The limits on distance, time and gaps are inclusive, and distance is along a great circle.
 - A longitude is rounded to nine decimal places, and 190 is the same as -170, even between two rows of one station.

@@ -49,6 +49,8 @@ A line of the index that has a zero byte, or more than three folders in its path
 
     Passed over 2 damaged lines of the index, dated outside the search, starting with line 5.
 
+A profile's file is damaged, and so unavailable, if a pressure, temperature or salinity that's used has a zero byte for its flag, unless its number is the fill value 99999. So is one that has a salinity of exactly 0, flagged 1 or 2. **A zeroed temperature or pressure can't be told from a real one,** so it counts.
+
 Damage that leaves a file well formed isn't noticed, since there's no checksum. Examples are a mirror's index that lacks its last lines, a line that broke off before its first slash and ran into the next, and a ship's file that's cut off in its last number.
 
 There are two limits on choosing among a profile's files:

@@ -77,18 +77,24 @@ spec fn has_flags(file: Dataset, name: Str, flags_name: Str) -> Bool {
     and every at, number in numbers { flags[at] != 0 or number == 99_999 }
 }
 
+spec fn is_intact_salinity(file: Dataset, name: Str, flags_name: Str) -> Bool {
+  has_flags(file, name, flags_name)
+    and every at: Size { good_number(file, name, flags_name, at) != 0 }
+}
+
 // Whether nothing shows that zeros have overwritten a quantity's readings or their pressures.
 spec fn is_intact(file: Dataset, quantity: Quantity, is_adjusted: Bool) -> Bool {
-  (pressure, temperature, salinity) = if is_adjusted {
-    ("PRES_ADJUSTED", "TEMP_ADJUSTED", "PSAL_ADJUSTED")
+  has_pressure_flags = if is_adjusted {
+    has_flags(file, "PRES_ADJUSTED", "PRES_ADJUSTED_QC")
   } else {
-    ("PRES", "TEMP", "PSAL")
+    has_flags(file, "PRES", "PRES_QC")
   }
 
-  has_flags(file, pressure, "{pressure}_QC") and match quantity {
-    :temperature => has_flags(file, temperature, "{temperature}_QC")
-    :salinity => has_flags(file, salinity, "{salinity}_QC")
-      and every at: Size { good_number(file, salinity, "{salinity}_QC", at) != 0 }
+  has_pressure_flags and match (quantity, is_adjusted) {
+    (:temperature, false) => has_flags(file, "TEMP", "TEMP_QC")
+    (:temperature, true) => has_flags(file, "TEMP_ADJUSTED", "TEMP_ADJUSTED_QC")
+    (:salinity, false) => is_intact_salinity(file, "PSAL", "PSAL_QC")
+    (:salinity, true) => is_intact_salinity(file, "PSAL_ADJUSTED", "PSAL_ADJUSTED_QC")
   }
 }
 
@@ -175,6 +181,9 @@ fn read_fix(file: Dataset) -> Fix? {
 
 data Column { numbers: List<F64>, flags: List<u8> } where numbers.size == flags.size
 
+// What Argo writes for a missing reading.
+const fill_value = 99_999.0
+
 // An adjusted profile never falls back on its raw numbers. Where it has no adjusted one, that's
 // because the reading couldn't be corrected.
 fn read_column(file: Dataset, raw_name: Str, is_adjusted: Bool) -> Column {
@@ -185,16 +194,31 @@ fn read_column(file: Dataset, raw_name: Str, is_adjusted: Bool) -> Column {
     fail Malformed { problem: "its {name} doesn't match its flags" }
   }
 
+  // No flag is a zero byte, but a level that has no reading may have been left unwritten.
+  for at, flag in flags {
+    if flag == 0 and numbers[at] != fill_value {
+      fail Malformed { problem: "it's damaged, with a zero byte for a flag of its {name}" }
+    }
+  }
+
   Column { numbers, flags }
 }
 
 fn read_series(file: Dataset, quantity: Quantity, is_adjusted: Bool) -> Series {
   claim if succeeds { follows_flags(result, file, quantity, is_adjusted) }
+  claim if succeeds { is_intact(file, quantity, is_adjusted) }
 
   pressures = read_column(file, "PRES", is_adjusted)
   values = read_column(file, variable_of(quantity), is_adjusted)
   if values.numbers.size != pressures.numbers.size {
     fail Malformed { problem: "its {variable_of(quantity)} doesn't match its pressures" }
+  }
+
+  // A temperature or a pressure can really be 0, so zeros can only be told in a salinity.
+  for at, number in values.numbers {
+    if quantity == :salinity and number == 0 and is_good(values.flags[at]) {
+      fail Malformed { problem: "it's damaged, with a salinity of 0 that's flagged good" }
+    }
   }
 
   prove every at: Size {
@@ -210,7 +234,7 @@ fn read_series(file: Dataset, quantity: Quantity, is_adjusted: Bool) -> Series {
           }
   }
 
-  // A missing reading is filled with 99999, so it's dropped along with any other impossible one.
+  // A missing reading has the fill value, so it's dropped along with any other impossible one.
   var samples = List<Sample>()
   for at, decibars in pressures.numbers {
     invariant every sample in samples {
