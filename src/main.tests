@@ -22,10 +22,10 @@ FakeArchive is Peers {
     match request.route {
       ["GET", "ar_index_global_prof.txt"] => @index_answer
         else FakeResponse { body: "# Title\n{index.header}\n{@lines.join("\n")}{@last_ending}" }
-      ["GET", "dac", "aoml", name] | ["GET" | "HEAD", "dac", _, _, "profiles", name] => {
+      ["GET" | "HEAD", "dac" | "blobs", .., name] => {
         @asked_for.add(name)
         if @redirects.get(name) is some(other) {
-          return FakeResponse { status: 302, headers: [("Location", "/dac/aoml/{other}")] }
+          return FakeResponse { status: 302, headers: [("Location", other)] }
         }
 
         // A preliminary edition is never even fetched once there's a review.
@@ -918,5 +918,47 @@ test "temperatures of 0 aren't damage" {
     Peers.files["D5900002_001.nc"] = netcdf_writer.encode(sound_review(temperature: 0))
     stdout = report_without_fouled.replace("-0.0100", "-4.0000")
     expect floats("--exclude {fouled_name}") == CommandResult { stdout }
+  })
+}
+
+test "an excluded file isn't fetched through a chain of redirects, or a percent-encoded name" {
+  with_fouled_file(() => {
+    Peers.lines.push(line_near_a("5900001/profiles/R5900001_2.nc"))
+    Peers.redirects["R5900001_2.nc"] = each(fouled_name, "R5900001%5F002.nc")
+    if each(true, false) {
+      Peers.redirects[fouled_name] = "/blobs/1"
+      Peers.files["1"] = Peers.files[fouled_name]
+    }
+
+    outcome = floats("--exclude {fouled_name}")
+    expect warnings(outcome) == (1, "INCOMPLETE: 1 profile couldn't be fetched or read.")
+    expect outcome.stdout.contains("\n5900001      +0.0100         1   +0.0020         1\n")
+    expect outcome.stdout.ends_with("""
+      aoml/5900001/profiles/R5900001_2.nc    unavailable: it redirects to an excluded file
+      aoml/5900001/profiles/R5900001_002.nc  left out by --exclude
+
+      """)
+    expect not Peers.asked_for.has(fouled_name) and not Peers.asked_for.has("1")
+  })
+}
+
+test "an excluded file isn't asked for when its missing review redirects to it" {
+  with_fouled_file(() => {
+    Peers.redirects["D5900001_002.nc"] = fouled_name
+    outcome = floats("--exclude {fouled_name}")
+    expect warnings(outcome) == (1, "INCOMPLETE: 1 profile couldn't be fetched or read.")
+    expect outcome.stdout.contains(
+      "/D5900001_002.nc  unavailable: it redirects to an excluded file"
+    )
+    expect not Peers.asked_for.has(fouled_name)
+  })
+}
+
+test "a redirect to a name that isn't excluded is followed" {
+  with_fouled_file(() => {
+    Peers.redirects[preliminary_name] = "/blobs/2"
+    Peers.files["2"] = Peers.files[preliminary_name]
+    expect floats("--exclude {fouled_name}") == CommandResult { stdout: report_without_fouled }
+    expect Peers.asked_for.has("2")
   })
 }
