@@ -19,6 +19,11 @@ pub fn at(url: Url, excluded: Set<Text> = Set()) -> Archive {
   Archive { client: web.Client { site: web.site(url), timeout: 1m, retry }, excluded }
 }
 
+// Whether a request can't download an excluded file, even by a redirect that the client follows.
+spec fn Archive.may_send(self, path: Url, request: web.Request) -> Bool {
+  request.max_redirects == 0 and (request.method == "HEAD" or not @excluded.has(file_name(path)))
+}
+
 pub data Unavailable { problem: Text }
 
 // `damaged_lines` has the numbers of lines that couldn't be read, and may have listed a nearby
@@ -43,6 +48,7 @@ spec fn Found.is_search_of(self, region: Region) -> Bool {
 // starts again, since the archive may have rewritten it meanwhile.
 pub fn Archive.search(self, region: Region) -> Found {
   claim if succeeds { result.is_search_of(region) }
+  claim before web.Client.open(_, path, request, _) { @may_send(path, request) }
 
   var attempts = 0
   loop {
@@ -133,6 +139,7 @@ pub fn Archive.download(self, listed: Entry, copies: [Entry]) -> Download {
   claim if listed.edition == :reviewed { result.entry.edition == :reviewed }
   claim if result.entry.edition == listed.edition { result.entry == listed }
   claim (result.body is :excluded) == @excluded.has(result.entry.name())
+  claim before web.Client.send(_, path, request) { @may_send(path, request) }
 
   // Only a 404 shows that there's no review. A failure to fetch one doesn't.
   claim if result.entry.edition == :preliminary {

@@ -12,6 +12,7 @@ shared type FakeArchive {
   index_answer: FakeResponse? = none,
   files: Map<Text, List<u8>> = Map(),
   redirects: Map<Text, Text> = Map(),
+  moved_to: Text? = none,  // where everything in dac/ redirects to
   calls: Int = 0,
   asked_for: Set<Text> = Set(),
 }
@@ -22,7 +23,10 @@ FakeArchive is Peers {
     match request.route {
       ["GET", "ar_index_global_prof.txt"] => @index_answer
         else FakeResponse { body: "# Title\n{index.header}\n{@lines.join("\n")}{@last_ending}" }
-      ["GET" | "HEAD", "dac" | "blobs", .., name] => {
+      [_, "dac", .., name] if @moved_to is some(folder) => {
+        FakeResponse { status: 301, headers: [("Location", "{folder}/{name}")] }
+      }
+      ["GET" | "HEAD", .., name] => {
         @asked_for.add(name)
         if @redirects.get(name) is some(other) {
           return FakeResponse { status: 302, headers: [("Location", other)] }
@@ -960,5 +964,73 @@ test "a redirect to a name that isn't excluded is followed" {
     Peers.files["2"] = Peers.files[preliminary_name]
     expect floats("--exclude {fouled_name}") == CommandResult { stdout: report_without_fouled }
     expect Peers.asked_for.has("2")
+  })
+}
+
+type Start = the_index | preliminary | review | other_excluded_review
+type Detours = Int where 0 <= it <= 4
+
+// How many times to percent-encode one character.
+type Encodings = Int where 0 <= it <= 2
+
+fn encoded(name: Str, encodings: [Encodings]) -> Text {
+  List
+    .filled_by(name.size, at => {
+      times = encodings.get(at) else 0
+      if times == 0 {
+        "{Char(name[at])}"
+      } else {
+        "%{"25".repeat(times - 1)}{Int(name[at]).hex(2)}"
+      }
+    })
+    .join("")
+}
+
+test "no chain of redirects reaches an excluded name, wherever it starts and however it's spelled" (
+  start: Start,
+  detours: Detours,
+  encodings: List<Encodings>,
+) {
+  with_fouled_file(() => {
+    (folder, ending) =
+      each(("", ""), ("/blobs/", "?from=a/b"), ("/dac/aoml%2F", "#top"), ("./", "/"))
+    var target = folder + encoded(fouled_name, encodings) + ending
+    for detour in 0..detours {
+      Peers.redirects["{detour}"] = target
+      target = "/blobs/{detour}"
+    }
+
+    var options = "--exclude {fouled_name}"
+    match start {
+      :the_index => Peers.index_answer = FakeResponse {
+        status: 307,
+        headers: [("Location", target)],
+      }
+      :preliminary => Peers.redirects[preliminary_name] = target
+      :review => Peers.redirects[review_name] = target
+      :other_excluded_review => {
+        Peers.redirects[review_name] = target
+        options += " --exclude {review_name}"
+      }
+    }
+
+    outcome = floats(options)
+    expect Peers.asked_for.all(name => not (name.percent_decode() else name).contains(fouled_name))
+    expect not outcome.stdout.contains("\n5900001")
+    (exit_code, reason) = match start {
+      :the_index => (3, "can't get the archive's index: it redirects to an excluded file")
+      :preliminary | :review => (1, "unavailable: it redirects to an excluded file")
+      :other_excluded_review => (0, "set aside, since it may have a review that's excluded")
+    }
+
+    expect outcome.exit_code == exit_code and (outcome.stdout + outcome.stderr).contains(reason)
+  })
+}
+
+test "an excluded review is still looked for where the archive has moved its folder" {
+  with_fouled_file(() => {
+    Peers.moved_to = "/blobs"
+    expect warnings(floats("--exclude D5900001_002.nc"))
+      == (0, "Found nothing to exclude for D5900001_002.nc.")
   })
 }
