@@ -72,7 +72,7 @@ A profile's two editions have different names:
 - **Excluding a preliminary file doesn't exclude its review,** which counts once the archive has it.
 - **Excluding a review doesn't bring its preliminary edition back,** so that profile gives no offset. If the index doesn't list the review, the archive is only asked whether it exists, by a HEAD request. Unless the answer is 404, the review is listed as left out, and the preliminary file as set aside.
 
-If the archive redirects another file to an excluded name, what arrives isn't read, and that other file is unavailable.
+A redirect to an excluded name isn't followed, at any step of a chain, however the name is percent-encoded. The file that redirected is unavailable, so the report is INCOMPLETE. Only that HEAD request may follow its own review to another folder.
 
 ### Matching salinity by potential temperature
 The ocean lifts and sinks its layers between two casts, so equal pressures hold different water, and a sound probe can look off in salinity. Each layer keeps its potential temperature (θ). So use `--match theta` to judge a probe's salinity where θ changes steadily with depth, above all if the temperature offsets hint at such heave. It needs good temperatures from both the ship and the probe, and is refused if no station has a good temperature and salinity at one pressure.
@@ -123,7 +123,7 @@ These rules are proved for every input. The proofs start after the options and t
 - **Offsets.** A pairing's offset is a median of probe minus ship, over exactly the deep levels at which both the profile and its station have a value. With theta, salinity's is over exactly the levels that have a match.
 - **Matches by θ.** A level has a match exactly if the probe has both quantities there, and the ship met its θ within `--max-shift`. That has to be at a deep pressure with a good reading of both, or between two neighbouring ones no further apart than `--max-gap`, where salinity and pressure are linear in θ. The match is the nearest such place, or the shallower of two. So it's deep on both sides, uses no flagged reading, and is never in an oversized gap or beyond the measured depths.
 - **Range.** A probe's range is its highest salinity offset minus its lowest, and it has one exactly if it has at least two offsets.
-- **Excluded files.** A file with an excluded name is never paired, so it's in no offset, and it's never counted as unavailable. No other file is excluded. The only direct request for one is a HEAD, for an unlisted review. A redirect can still fetch one, and it's only tested that its readings then don't count.
+- **Excluded files.** A file with an excluded name is never paired, so it's in no offset, and it's never counted as unavailable. No other file is excluded. The archive is never asked for an excluded name except by HEAD, even after a redirect. Reading the name from an address is only tested.
 - **Nothing is dropped.** Every file that a readable line of the index puts near a station is paired or rejected. If it's excluded, the reason is `left out by --exclude`.
 - **Incomplete reports.** If a damaged line of the index is dated too far from every station's time, the report says "Passed over". If any other line is seen to be damaged, or a file that isn't excluded couldn't be fetched or read, the report says INCOMPLETE, and the exit code isn't 0.
 

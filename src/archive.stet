@@ -1,4 +1,5 @@
 // An Argo Global Data Assembly Centre, or a mirror of one.
+import client
 import streams
 import system
 import web
@@ -10,6 +11,7 @@ import ./search { Choice, Search }
 pub type Archive { client: web.Client, pub readonly excluded: Set<Text> }
 
 const max_attempts = 4
+const max_redirects = 5
 
 // An index's lines have about 100 bytes. This keeps some other file from filling the memory.
 const max_line_bytes = 1 << 20
@@ -21,7 +23,9 @@ pub fn at(url: Url, excluded: Set<Text> = Set()) -> Archive {
 
 // Whether a request can't download an excluded file, even by a redirect that the client follows.
 spec fn Archive.may_send(self, path: Url, request: web.Request) -> Bool {
-  request.max_redirects == 0 and (request.method == "HEAD" or not @excluded.has(file_name(path)))
+  @excluded.is_empty()
+    or (request.max_redirects == 0
+      and (request.method == "HEAD" or not @excluded.has(file_name(path))))
 }
 
 pub data Unavailable { problem: Text }
@@ -67,8 +71,8 @@ pub fn Archive.search(self, region: Region) -> Found {
 fn Archive.search_once(self, region: Region) -> Found {
   claim if succeeds { result.is_search_of(region) }
 
-  request = web.Request { max_body: system.no_limit, decompress: true, max_redirects: 5 }
-  var call = @client.open("/ar_index_global_prof.txt", request)
+  request = web.Request { max_body: system.no_limit, decompress: true }
+  var call = @open("/ar_index_global_prof.txt", request)
   if call.response.status != 200 {
     fail Unavailable { problem: "its status is {call.response.status}, and not 200" }
   }
@@ -201,10 +205,8 @@ fn Archive.fetch(self, listed: Entry, edition: Edition) -> Body {
   }
 
   path = address_of(wanted) else return :failed("its path isn't one inside the archive")
-  match take @client.send(path, web.Request { max_redirects: 5 }) {
-    :response(response) if @excluded.has(file_name(response.url)) => {
-      :failed("it redirects to an excluded file")
-    }
+  reply = @send(path, web.Request {}) catch e { return :failed(e.problem) }
+  match take reply {
     :response(response) if response.status == 200 => :bytes(response.body)
     :response(response) if response.status == 404 => :missing
     other => :failed(other.describe())
@@ -214,13 +216,64 @@ fn Archive.fetch(self, listed: Entry, edition: Edition) -> Body {
 // Whether the archive says that it has no such file. This doesn't download it.
 fn Archive.lacks(self, entry: Entry) -> Bool {
   path = address_of(entry) else return false
-  reply = @client.send(path, web.Request { method: "HEAD", max_redirects: 5 })
+  reply = @send(path, web.Request { method: "HEAD" }) catch _ { return false }
   reply is :response(response) and response.status == 404
 }
 
 fn address_of(entry: Entry) -> Url? { web.object_path("/dac/", entry.path()) }
 
-fn file_name(url: Str) -> Str {
-  path = url.cut('?').0
-  path.cut_last('/').1 else path
+fn Archive.send(self, path: Url, request: web.Request) -> web.SendResult {
+  @follow(path, request, (next, hop) => @client.send(next, hop))
+}
+
+fn Archive.open(self, path: Url, request: web.Request) -> web.Call {
+  var opened: web.Call? = none
+  reply = @follow(path, request, (next, hop) => {
+    call = @client.open(next, hop) catch reply { return reply }
+    response = copy call.response
+    opened = call
+    :response(response)
+  })
+
+  opened else fail reply
+}
+
+// Makes a request by `send`, and follows its redirects inside the archive. It fails rather than
+// follow one to an excluded name, except that a HEAD may look for its own file in another folder.
+fn Archive.follow(
+  self,
+  path: Url,
+  request: web.Request,
+  send: fn(Url, web.Request) -> web.SendResult,
+) -> web.SendResult {
+  following = web.Request { ..request, max_redirects }
+  if @excluded.is_empty() { return send(path, following) }
+
+  var last_reply: web.SendResult? = none
+  _ = client.with_redirects(@client.site, path, following, (next, _) => {
+    name = file_name(next)
+    is_barred = @excluded.has(name) and not (request.method == "HEAD" and name == file_name(path))
+    last_reply = if is_barred {
+      none
+    } else {
+      send(next, web.Request { ..request, max_redirects: 0 })
+    }
+
+    last_reply else :canceled(none)
+  })
+
+  last_reply else fail Unavailable { problem: "it redirects to an excluded file" }
+}
+
+// The name that an address ends with, however it's spelled. A server behind a proxy may decode it
+// more than once.
+fn file_name(url: Str) -> Text {
+  var name = last_part(url.cut('?').0.bytes)
+  while name.has('%') and name.percent_decode() is some(decoded) { name = last_part(decoded) }
+  name.utf8_lossy()
+}
+
+fn last_part(path: [u8]) -> List<u8> {
+  trimmed = path.trim_chars("/")
+  trimmed.cut_last('/').1 else trimmed
 }
