@@ -1,5 +1,5 @@
 #!/usr/bin/env python3
-# Tests how the built program takes an index that's compressed, cut short, or as large as the real one.
+# Tests how the built program takes an index that's compressed, cut short, moved, damaged, or as large as the real one.
 import gzip
 import time
 
@@ -27,6 +27,33 @@ for result in run_with(whole), run_with(compressed), run_with(cut_short, whole):
     assert fake_argo.tables(result.stdout)[0] == [["7", "+0.0100", "1", "-0.0200", "1"]], result
 
 for result in run_with(cut_short), run_with((INDEX_HEADER.encode(), [])):
+    assert (result.returncode, result.stdout) == (3, ""), result
+
+
+def redirect(target):
+    def answer(call):
+        call.send_response(302)
+        call.send_header("Location", target)
+        call.end_headers()
+
+    return answer
+
+
+def run_moved(steps, options):
+    """Both the index, which is compressed, and the profile are this many redirects away."""
+    moved = {}
+    for path, answer in {**files, INDEX: lambda call: send(call, *compressed)}.items():
+        chain = [path] + [f"/{step}{path}" for step in range(steps)]
+        moved |= dict(zip(chain, [*map(redirect, chain[1:]), answer]))
+    return fake_argo.run(ship, moved, options)
+
+
+# Five redirects are followed, and no more, whether or not each has to be checked for an excluded name.
+for options in [], ["--exclude", "R7_002.nc"]:
+    result = run_moved(5, options)
+    assert result.returncode == 0, result
+    assert fake_argo.tables(result.stdout)[0] == [["7", "+0.0100", "1", "-0.0200", "1"]], result
+    result = run_moved(6, options)
     assert (result.returncode, result.stdout) == (3, ""), result
 
 # This archive doesn't answer HEAD, so an excluded review that isn't listed may exist.
@@ -87,4 +114,13 @@ assert result.stdout.splitlines()[2:4] == [
     "Passed over 3,360,000 damaged lines of the index, dated outside the search, starting with line 3.",
     "INCOMPLETE: 140,000 lines of the index couldn't be read, starting with line 27.",
 ], result.stdout[:500]
+assert fake_argo.tables(result.stdout)[0] == expected
+
+# The same with zeros for those longitudes, so that no line is passed over.
+files[INDEX] = files[INDEX].replace(b"1799.00", bytes(7))
+start = time.monotonic()
+result = fake_argo.run(ship, files)
+print(f"with zeros in the index, it took {time.monotonic() - start:.1f} s")
+assert result.returncode == 1, result.stderr
+assert result.stdout.splitlines()[2] == "INCOMPLETE: 3,500,000 lines of the index couldn't be read, starting with line 3."
 assert fake_argo.tables(result.stdout)[0] == expected
