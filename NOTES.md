@@ -39,6 +39,8 @@ SPEC.md is a brief. The owner has decided these:
 - Distances to stations are compared in whole metres.
 - If a review is in another folder, and its path in the index can't be read, its preliminary edition still counts, in an INCOMPLETE report.
 - A later copy that's far away doesn't cancel a nearby one.
+- An impossible position in the index whose whole degrees are 99, 999, 9999 or 99999 is unknown, as is one with either half blank. Any other impossible one makes its line unreadable.
+- The index may be started four times, with four tries each.
 - If the index's final answer, after any redirects, has any status but 200, there's no report, and the exit code is 3.
 - A line below the index's header is unreadable if it has a zero byte anywhere, or if its path has more than three folders. It's never passed over, whatever its date. A review whose path can be read in it still replaces the preliminary edition.
 - Any other damaged line of the index is passed over if it has exactly eight fields and a line break, its path and date can be read, and that date is more than `--days` from every station's time. The report counts such lines apart from those that make it INCOMPLETE.
@@ -63,13 +65,12 @@ These were decided here:
 - The limits on distance, time and gaps are inclusive, and distance is along a great circle.
 - A longitude is rounded to nine decimal places, and 190 is the same as -170, even between two rows of one station.
 - The search goes by the index's time and position, and passes over a profile that has none. Pairing goes by those in the profile's file.
-- A position in the index is unknown if it's blank, or is nines that no place has, such as -99.999 or 99999. Any other impossible one makes its line unreadable.
 - By pressure, a profile is paired with the nearest station in reach that gives an offset for either quantity. With either way of matching, ties go to the closest in time, and then to the first in the ship's file. A station may have many profiles.
 - A probe's temperature and salinity at a level are the same with either way of matching, and its θ comes from those. Between two readings, it's the change from the upper one that's rounded half to even.
 - A ship's point may take its temperature and its salinity from two rows at one pressure.
 - Of two places with a level's θ whose pressures round to the same, the upper one is the match.
 - Spread is measured from the offset as it's printed. Shift is the exact median, rounded once to whole dbar, with halves to even.
-- A call is tried up to four times, and four profiles are fetched at once. Redirects are followed only inside the archive's URL.
+- A call is tried up to four times, and four profiles are fetched at once. Up to five redirects are followed, only inside the archive's URL.
 - An index that's sent with neither a length nor chunks is refused, since it could be cut short unnoticed. So is one with a line of over a megabyte, even of zeros.
 - Excluding a preliminary file doesn't exclude its review, which is still asked for, and counts.
 - An excluded review that the index doesn't list is taken to exist unless a HEAD for it gives a 404. Its preliminary edition is then set aside, and the report is complete.

@@ -49,13 +49,7 @@ A line of the index that has a zero byte, or more than three folders in its path
 
     Passed over 2 damaged lines of the index, dated outside the search, starting with line 5.
 
-A profile's file is damaged, and so unavailable, if a pressure, temperature or salinity that's used has a zero byte for its flag, unless its number is the fill value 99999. So is one that has a salinity of exactly 0, flagged 1 or 2. **A zeroed temperature or pressure can't be told from a real one,** so it counts.
-
-Damage that leaves a file well formed isn't noticed, since there's no checksum. Examples are a mirror's index that lacks its last lines, a line that broke off before its first slash and ran into the next, and a ship's file that's cut off in its last number.
-
-There are two limits on choosing among a profile's files:
-- If its review is in another folder, and that path in the index can't be read, the preliminary profile still counts. The report is then INCOMPLETE.
-- A later copy that's far away doesn't cancel a nearby one. So a profile whose position was since corrected in another folder can still count, with no warning.
+A profile's file is damaged, and so unavailable, if a pressure, temperature or salinity that's used has a zero byte for its flag, unless its number is the fill value 99999. So is one that has a salinity of exactly 0, flagged 1 or 2.
 
 ### Leaving out a bad file
 A file can be plainly bad although its flags are good, as when a sensor was fouled for one cycle. Leave it out with `--exclude`, once for each file, with either way of matching:
@@ -110,8 +104,29 @@ A profile that gets no salinity offset is tried against every station in reach. 
 - Each of those four may have flags, in a column such as `salinity_flag`. A reading counts only if its flag is blank, 1 or 2, so a 0, NaN or -999 drops it.
 - Any other column is refused, so that a misspelled flag column isn't ignored.
 
+## Limits
+There's no checksum, so damage that leaves a file well formed isn't noticed:
+- **A zeroed temperature or pressure can't be told from a real one,** so it counts. So can a salinity that's only partly zeroed. Zeros in the flag of a profile's time or position pass for a bad flag.
+- A ship's file that's cut off in its last number is trusted.
+- An index loses profiles unnoticed if it lacks whole lines, such as its last ones. So it does if a line broke off in its path and ran into the next, leaving no more than three folders, as when it broke before its first slash.
+- A line that's "passed over" can hide nearby profiles, if it's what is left of several lines, and has no zero byte.
+
+In choosing among a profile's files:
+- If its review is in another folder, and that path in the index can't be read, the preliminary profile still counts. The report is then INCOMPLETE.
+- A later copy that's far away, or has no position, doesn't cancel a nearby one, and no unlisted review is looked for beside it. So a profile whose position was since corrected in another folder can still count, with no warning.
+
+With `--exclude`:
+- An excluded file's bad readings can come back under another name, in a review that keeps them, or a copy such as R5900001_2.nc. That name shows under Pairings, so exclude it too.
+- Excluding a real review leaves its profile with no offset, even if the preliminary file is sound.
+- On a mirror that doesn't answer HEAD, a D that's typed for an R drops the profile. The review is listed as left out, though it doesn't exist, and there's no "Found nothing to exclude" line.
+- Excluding a file doesn't always clear INCOMPLETE. It stays if the file's own line of the index is damaged, when the report also says "Found nothing to exclude", or if asking for its review fails, as with a 403.
+
+On the network:
+- `http_proxy` is ignored, so the program can't be used where a proxy is the only way out.
+- An archive that keeps failing makes a run slow. With a 503 for each of 500 profiles, the INCOMPLETE report takes about 200 seconds.
+
 ## What's proved, and what's tested
-These rules are proved for every input. The proofs start after the options and the files have been parsed, and stop before the report's tables are printed. Both of those ends are only tested.
+These rules are proved for every input. Apart from the rules on zeros and garbled lines, the proofs start after the options and the files have been parsed. They stop before the report's tables are printed. Both of those ends are only tested.
 - **Near.** A profile is found exactly if the index puts one of its files within reach of some station, in both distance and time. A preliminary file doesn't count for this if the index names its review.
 - **The date line.** It's like any other meridian, and changes no distance. A longitude such as 190 is the same place as -170, if it has at most nine decimal places.
 - **Editions.** A preliminary file is never used if any line of the index names its review, near or far, whole or damaged. Otherwise it's used only if the archive answered 404 for the review, in its own folder and that of each nearby copy. It counts as replaced only if its review is in the index or was read. A file that's named as reviewed is paired only if its own mode is D.
@@ -125,15 +140,17 @@ These rules are proved for every input. The proofs start after the options and t
 - **Range.** A probe's range is its highest salinity offset minus its lowest, and it has one exactly if it has at least two offsets.
 - **Excluded files.** A file with an excluded name is never paired, so it's in no offset, and it's never counted as unavailable. No other file is excluded. The archive is never asked for an excluded name except by HEAD, even after a redirect. Reading the name from an address is only tested.
 - **Nothing is dropped.** Every file that a readable line of the index puts near a station is paired or rejected. If it's excluded, the reason is `left out by --exclude`.
+- **Zeros in a profile's file.** A file that's damaged by zeros, as defined above, is unavailable, so it's in no offset. It's only tested that other zeros are let through, and that the reason says "damaged".
+- **Garbled lines.** A line of the index that's read, and has a zero byte or more than three folders in its path, never finds a profile, is never passed over, and makes the report INCOMPLETE.
 - **Incomplete reports.** If a damaged line of the index is dated too far from every station's time, the report says "Passed over". If any other line is seen to be damaged, or a file that isn't excluded couldn't be fetched or read, the report says INCOMPLETE, and the exit code isn't 0.
 
 Only tested:
 - **Parsing the options,** which includes the names for `--exclude` and every refusal, and that the options and the ship's stations are passed on as they were read.
-- **Parsing the ship's file, the index and NetCDF.** That includes times, rounding, the range of possible numbers and depths in metres, and that no row of the ship's, or good position of a probe's, is missed. It also includes noticing a damaged line, and reading its date and its file's name.
+- **Parsing the ship's file, the index and NetCDF.** That includes times, rounding, the range of possible numbers and depths in metres, and that no row of the ship's, or good position of a probe's, is missed. It also includes noticing any other damage to a line, and reading a damaged line's date and its files' names.
 - **Printing:** that the tables show each row once, with the right numbers and the right words for its reason. It also covers the summary's counts and line numbers, the "Found nothing to exclude" lines, and which exit code is given.
 - **The median of an even number of offsets,** as for a probe with two profiles. It's proved to be no lower or higher than the middle two, but only tested to be halfway.
 - **The formulas** for distance, θ, spread and shift. Distance is tested against known distances and the chord through the Earth, and θ against its published check values.
-- **Fetching:** that the whole index is read or else refused, and that a download asks for the right path.
+- **Fetching:** that the whole index is read or else refused, as it is for any status but 200, that a download asks for the right path, and that other redirects are followed.
 - **Which of several is used:** the latest nearby copy that isn't excluded, the first good reading at one pressure, and the upper of two matches whose pressures round to the same.
 
 A simulation tries the whole command under failures of the network. test/model.py and test/model_theta.py compare the built program with plain models on random profiles, and test/transfer.py runs it at full size. **It hasn't been run against the real archive,** since it was written offline. The tests' files are made up, to follow Argo's format.

@@ -134,3 +134,8 @@ test "two names are never taken for one, whatever is before and between them" (
   expect parse_name("{folders}{second.text()}") == second.text()
   expect parse_name("{before}{first.text()}{between}{folders}{second.text()}") is none
 }
+
+test "a position is unknown if its whole degrees are impossible nines, or either half is blank" {
+  position = each("-99.3,2", "99.123,2", "1,999.5", "9999.1,2", "1,-99999.9", ",x#!", "x#!,")
+  expect parse_line("{file},19970729200300,{position},{rest}") is some(Listing { fix: none, .. })
+}
