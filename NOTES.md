@@ -75,7 +75,7 @@ These were decided here:
 - Excluding a preliminary file doesn't exclude its review, which is still asked for, and counts.
 - An excluded review that the index doesn't list is taken to exist unless a HEAD for it gives a 404. Its preliminary edition is then set aside, and the report is complete.
 - If a profile's copies have different names, such as R7_2.nc and R7_002.nc, one that isn't excluded is used.
-- A redirect's name is the last part of its path, without any closing slash, decoded as often as it can be. If the index redirects to an excluded name, there's no report. If an excluded review's HEAD redirects to another one, the review is taken to exist.
+- A redirect's name is the last part of its path, without any closing slash, decoded as often as it can be. If the index redirects to an excluded name, there's no report. If an excluded review's HEAD redirects to another excluded name, the review is taken to exist.
 - With `--exclude`, each step of a chain of redirects is a call of its own, with its own tries. So a redirect whose own body breaks off isn't followed, and any query in `--archive` is sent at every step.
 - `--exclude` never changes how many profiles are found. A damaged line of the index is treated as ever, even if it names an excluded file.
 - A name for `--exclude` is also refused if its folders have `.nc` just before a comma, a semicolon, white space or the last slash, since that may be a list with a misspelled name.
