@@ -1,8 +1,5 @@
 # Notes
 
-## Open questions
-- May the HEAD for an unlisted, excluded review follow a redirect to that same name in another folder? For now it does, though no other redirect to an excluded name is followed. It downloads nothing, and otherwise a D that was typed for an R would drop the profile on a mirror that has moved its folders.
-
 ## Rules that must always hold
 1. A reviewed profile always replaces its preliminary edition, and the two never both count.
 2. No value is interpolated across an oversized gap, or beyond the measured depths.
@@ -45,7 +42,7 @@ SPEC.md is a brief. The owner has decided these:
 - A line below the index's header is unreadable if it has a zero byte anywhere, or if its path has more than three folders. It's never passed over, whatever its date. A review whose path can be read in it still replaces the preliminary edition.
 - Any other damaged line of the index is passed over if it has exactly eight fields and a line break, its path and date can be read, and that date is more than `--days` from every station's time. The report counts such lines apart from those that make it INCOMPLETE.
 - `--exclude` names a file exactly, in every folder. That file isn't downloaded, and doesn't make the report INCOMPLETE. Wherever the search finds it, it's rejected as "left out by --exclude", in place of any other reason, and its profile still counts as found.
-- Excluding a review doesn't bring its preliminary edition back. The archive may be asked by HEAD whether an unlisted, excluded review exists.
+- Excluding a review doesn't bring its preliminary edition back. The archive may be asked by HEAD whether an unlisted, excluded review exists, and that HEAD may follow a redirect to the same name in another folder.
 - A redirect to an excluded name isn't followed, at any step of a chain, however the name is percent-encoded. The file that redirected is unavailable.
 - Each name that leaves nothing out gets one "Found nothing to exclude" line, in the order given, just before any INCOMPLETE line. A name that no profile's file could have is refused before the archive is called. So is one that holds more than one profile's file name, whatever joins them, even nothing.
 
@@ -76,6 +73,6 @@ These were decided here:
 - An excluded review that the index doesn't list is taken to exist unless a HEAD for it gives a 404. Its preliminary edition is then set aside, and the report is complete.
 - If a profile's copies have different names, such as R7_2.nc and R7_002.nc, one that isn't excluded is used.
 - A redirect's name is the last part of its path, without any closing slash, decoded as often as it can be. If the index redirects to an excluded name, there's no report. If an excluded review's HEAD redirects to another excluded name, the review is taken to exist.
-- With `--exclude`, each step of a chain of redirects is a call of its own, with its own tries. So a redirect whose own body breaks off isn't followed, and any query in `--archive` is sent at every step.
+- With `--exclude`, each step of a chain of redirects is a call of its own, with its own tries. So any query in `--archive` is sent at every step, and a redirect isn't followed if it changes that query, or if its own body is cut off or oversized.
 - `--exclude` never changes how many profiles are found. A damaged line of the index is treated as ever, even if it names an excluded file.
 - A name for `--exclude` is also refused if its folders have `.nc` just before a comma, a semicolon, white space or the last slash, since that may be a list with a misspelled name.

@@ -120,6 +120,7 @@ With `--exclude`:
 - Excluding a real review leaves its profile with no offset, even if the preliminary file is sound.
 - On a mirror that doesn't answer HEAD, a D that's typed for an R drops the profile. The review is listed as left out, though it doesn't exist, and there's no "Found nothing to exclude" line.
 - Excluding a file doesn't always clear INCOMPLETE. It stays if the file's own line of the index is damaged, when the report also says "Found nothing to exclude", or if asking for its review fails, as with a 403.
+- A redirect isn't followed if its own body is cut off or oversized, or if it changes the query in `--archive`.
 
 On the network:
 - `http_proxy` is ignored, so the program can't be used where a proxy is the only way out.
