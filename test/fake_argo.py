@@ -67,8 +67,8 @@ def index_line(path, longitude, year=2024):
     return f"{path},{year}0305120000,-30.000,{longitude},P,846,AO,20240306000000\n"
 
 
-def send(call, body, headers=()):
-    call.send_response(200)
+def send(call, body, headers=(), status=200):
+    call.send_response(status)
     for header in headers:
         call.send_header(*header)
     call.end_headers()
