@@ -75,12 +75,17 @@ def send(call, body, headers=(), status=200):
     call.wfile.write(body)
 
 
-def run(ship, files, options=(), ship_header=SHIP_HEADER):
-    """Runs the program against an archive of these files. Each is bytes, or a function that answers the call."""
+def run(ship, files, options=(), ship_header=SHIP_HEADER, url_ending=""):
+    """Runs the program against an archive of these files. Each is bytes, or a function that answers the call.
+
+    The result's `requests` has the path and query of each GET, in order.
+    """
+    requests = []
 
     class Archive(http.server.BaseHTTPRequestHandler):
         def do_GET(self):
-            file = files.get(self.path)
+            requests.append(self.path)
+            file = files.get(self.path.partition("?")[0])
             if file is None:
                 self.send_error(404)
             elif callable(file):
@@ -95,9 +100,10 @@ def run(ship, files, options=(), ship_header=SHIP_HEADER):
         out.write(ship_header + ship)
     with http.server.ThreadingHTTPServer(("127.0.0.1", 0), Archive) as server:
         threading.Thread(target=server.serve_forever, daemon=True).start()
-        command = [os.environ["PROGRAM"], "ship.csv", "--archive", f"http://127.0.0.1:{server.server_port}"]
+        command = [os.environ["PROGRAM"], "ship.csv", "--archive", f"http://127.0.0.1:{server.server_port}{url_ending}"]
         result = subprocess.run([*command, *options], capture_output=True, text=True, timeout=120)
         server.shutdown()
+    result.requests = requests
     return result
 
 

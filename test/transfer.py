@@ -19,6 +19,8 @@ def archive_of(letter):
 
 
 FILES = archive_of("D")
+PRELIMINARY = f"/dac/{path_of('R', 7, 1)}"
+EXCLUDE_ANOTHER = ["--exclude", "R7_002.nc"]
 
 
 def whole_index(call):
@@ -38,8 +40,8 @@ def index_with_no_length(call):
     send(call, INDEX_HEADER.encode())
 
 
-def redirect(target):
-    return lambda call: send(call, b"", [("Location", target)], status=302)
+def redirect(target, body=b"", headers=()):
+    return lambda call: send(call, body, [("Location", target), *headers], status=302)
 
 
 def run_with_index(*answers):
@@ -57,6 +59,13 @@ def run_moved(steps, options):
     return fake_argo.run(SHIP, moved, options)
 
 
+def run_with_blob(answer, options=(), url_ending=""):
+    """A preliminary profile's address gets this answer, and its bytes are at /blobs/1."""
+    files = archive_of("R")
+    moved = {**files, PRELIMINARY: answer, "/blobs/1": files[PRELIMINARY]}
+    return fake_argo.run(SHIP, moved, options, url_ending=url_ending)
+
+
 def expect_paired(result):
     assert result.returncode == 0, result
     assert fake_argo.tables(result.stdout)[0] == [["7", "+0.0100", "1", "-0.0200", "1"]], result
@@ -64,6 +73,11 @@ def expect_paired(result):
 
 def expect_no_report(result):
     assert (result.returncode, result.stdout) == (3, ""), result
+
+
+def expect_not_followed(result):
+    assert result.returncode == 1 and f"{path_of('R', 7, 1)}  unavailable: " in result.stdout, result
+    assert not any(path.startswith("/blobs/") for path in result.requests), result.requests
 
 
 def test_only_a_whole_index_is_searched():
@@ -75,9 +89,30 @@ def test_only_a_whole_index_is_searched():
 
 
 def test_five_redirects_are_followed_and_no_more():
-    for options in [], ["--exclude", "R7_002.nc"]:
+    for options in [], EXCLUDE_ANOTHER:
         expect_paired(run_moved(5, options))
         expect_no_report(run_moved(6, options))
+
+
+def test_a_redirect_with_a_bad_body_is_followed_only_without_exclude():
+    cut_off, oversized = (redirect("/blobs/1", b"See", [("Content-Length", size)]) for size in (100, 1 << 30))
+    for answer, tries in (cut_off, 4), (oversized, 1):
+        expect_paired(run_with_blob(answer))
+        result = run_with_blob(answer, EXCLUDE_ANOTHER)
+        expect_not_followed(result)
+        assert result.requests.count(PRELIMINARY) == tries, result.requests
+
+
+def test_the_archives_query_is_sent_after_a_redirect_only_with_exclude():
+    for options, last_request in ([], "/blobs/1"), (EXCLUDE_ANOTHER, "/blobs/1?key=1"):
+        result = run_with_blob(redirect("/blobs/1"), options, "/?key=1")
+        expect_paired(result)
+        assert result.requests[-1] == last_request, result.requests
+
+
+def test_a_redirect_that_changes_that_query_is_followed_only_without_exclude():
+    expect_paired(run_with_blob(redirect("/blobs/1?key=2"), [], "/?key=1"))
+    expect_not_followed(run_with_blob(redirect("/blobs/1?key=2"), EXCLUDE_ANOTHER, "/?key=1"))
 
 
 def test_without_head_an_unlisted_excluded_review_may_exist():
@@ -89,4 +124,7 @@ def test_without_head_an_unlisted_excluded_review_may_exist():
 
 test_only_a_whole_index_is_searched()
 test_five_redirects_are_followed_and_no_more()
+test_a_redirect_with_a_bad_body_is_followed_only_without_exclude()
+test_the_archives_query_is_sent_after_a_redirect_only_with_exclude()
+test_a_redirect_that_changes_that_query_is_followed_only_without_exclude()
 test_without_head_an_unlisted_excluded_review_may_exist()
