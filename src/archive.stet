@@ -3,18 +3,15 @@ import client
 import streams
 import system
 import web
-import ./index { Edition, Entry, Line }
+import ./index { Edition, Entry }
+import ./index_scan { Found, NotAnIndex }
 import ./place { Region }
-import ./search { Choice, Search }
 
 // `excluded` has the names of files that mustn't be downloaded, from any folder.
 pub type Archive { client: web.Client, pub readonly excluded: Set<Text> }
 
 const max_attempts = 4
 const max_redirects = 5
-
-// An index's lines have about 100 bytes. This keeps some other file from filling the memory.
-const max_line_bytes = 1 << 20
 
 pub fn at(url: Url, excluded: Set<Text> = Set()) -> Archive {
   retry = web.Retry { max_attempts, statuses: [429, 500, 502, 503, 504], first_delay: 1s }
@@ -30,24 +27,6 @@ spec fn Archive.may_send(self, path: Url, request: web.Request) -> Bool {
 
 pub data Unavailable { problem: Text }
 
-// `damaged_lines` has the numbers of lines that couldn't be read, and may have listed a nearby
-// profile. `passed_over` has those of the other damaged lines, which are dated outside the search.
-pub data Found { choice: Choice, damaged_lines: List<Size>, passed_over: List<Size> }
-
-spec fn is_passed_over(line: Line, region: Region) -> Bool {
-  line is :damaged(_, some(date)) and not region.spans(date)
-}
-
-spec fn may_hide_profile(line: Line, region: Region) -> Bool {
-  line is :damaged(_, _) and not is_passed_over(line, region)
-}
-
-spec fn Found.is_search_of(self, region: Region) -> Bool {
-  identical(@choice.region, region)
-    and @damaged_lines.size == @choice.lines.count(line => may_hide_profile(line, region))
-    and @passed_over.size == @choice.lines.count(line => is_passed_over(line, region))
-}
-
 // The index has millions of lines, so it's searched as it arrives. If it breaks off, the search
 // starts again, since the archive may have rewritten it meanwhile.
 pub fn Archive.search(self, region: Region) -> Found {
@@ -62,6 +41,7 @@ pub fn Archive.search(self, region: Region) -> Found {
         web.SendResult(:truncated(200, _)) if attempts < max_attempts => continue
         web.SendResult(result) => fail Unavailable { problem: result.describe() }
         streams.LineTooLong(_) => fail Unavailable { problem: "it has a line of over a megabyte" }
+        NotAnIndex(_) => fail Unavailable { problem: "it isn't an Argo index" }
         Unavailable(failure) => fail failure
       }
     }
@@ -77,7 +57,7 @@ fn Archive.search_once(self, region: Region) -> Found {
     fail Unavailable { problem: "its status is {call.response.status}, and not 200" }
   }
 
-  found = search_index(region, @excluded, () => {
+  found = index_scan.run(region, @excluded, () => {
     var piece = List<u8>()
     if call.next(edit piece) { piece } else { none }
   })
@@ -87,49 +67,6 @@ fn Archive.search_once(self, region: Region) -> Found {
   }
 
   found
-}
-
-fn search_index(
-  region: Region,
-  excluded: Set<Text>,
-  source: fn() -> List<u8>? fails web.SendResult,
-) -> Found {
-  claim if succeeds { result.is_search_of(region) }
-
-  // The choice is made from all the lines that were read, and no others.
-  claim if succeeds {
-    every index.read_line(_, _) returned line {
-      any kept in result.choice.lines { identical(kept, line) }
-    }
-  }
-
-  claim if succeeds {
-    every kept in result.choice.lines {
-      any index.read_line(_, _) returned line { identical(kept, line) }
-    }
-  }
-
-  var lines = streams.LineReader.new_fail_fast(max_line_bytes)
-  while lines.next(source) and lines.line().starts_with("#") {}
-  if lines.line() != index.header.bytes { fail Unavailable { problem: "it isn't an Argo index" } }
-
-  var progress = Search(region), damaged_lines = List<Size>(), passed_over = List<Size>()
-  while lines.next(source) {
-    invariant damaged_lines.size == progress.lines.count(line => may_hide_profile(line, region))
-    invariant passed_over.size == progress.lines.count(line => is_passed_over(line, region))
-
-    if lines.line().is_empty() { continue }
-    line = index.read_line(lines.line(), has_ending: lines.line_with_ending().ends_with("\n"))
-    match line {
-      :whole(_) => {}
-      :damaged(_, some(date)) if not region.has_time(date) => passed_over.push(lines.number)
-      :damaged(_, _) => damaged_lines.push(lines.number)
-    }
-
-    progress.add(line)
-  }
-
-  Found { choice: progress.choose(excluded), damaged_lines, passed_over }
 }
 
 // `entry` is the file that was fetched, or that should have been.

@@ -1,9 +1,10 @@
 // Fetches and judges every profile that a search found, and works out each probe's offset.
 import tasks
-import ./archive { Archive, Download, Found }
+import ./archive { Archive, Download }
 import ./argo { Dive }
 import ./compare { Method, Offset, Quantity }
 import ./index { Entry }
+import ./index_scan { Found }
 import ./pairing { Mismatch, Pairing }
 import ./place { Separation }
 import ./search
