@@ -10,11 +10,20 @@ import ./place { Region }
 // `excluded` has the names of files that mustn't be downloaded, from any folder.
 pub type Archive { client: web.Client, pub readonly excluded: Set<Text> }
 
-const max_attempts = 4
+// The call for the index is tried again only until its body begins. If that breaks off, the index
+// is started again by a new call, which has its own tries.
+const max_tries_per_call = 4
+const max_index_starts = 4
+
 const max_redirects = 5
 
 pub fn at(url: Url, excluded: Set<Text> = Set()) -> Archive {
-  retry = web.Retry { max_attempts, statuses: [429, 500, 502, 503, 504], first_delay: 1s }
+  retry = web.Retry {
+    max_attempts: max_tries_per_call,
+    statuses: [429, 500, 502, 503, 504],
+    first_delay: 1s,
+  }
+
   Archive { client: web.Client { site: web.site(url), timeout: 1m, retry }, excluded }
 }
 
@@ -33,12 +42,12 @@ pub fn Archive.search(self, region: Region) -> Found {
   claim if succeeds { result.is_search_of(region) }
   claim before web.Client.open(_, path, request, _) { @may_send(path, request) }
 
-  var attempts = 0
+  var starts = 0
   loop {
-    attempts += 1
+    starts += 1
     return @search_once(region) catch e {
       match e {
-        web.SendResult(:truncated(200, _)) if attempts < max_attempts => continue
+        web.SendResult(:truncated(200, _)) if starts < max_index_starts => continue
         web.SendResult(result) => fail Unavailable { problem: result.describe() }
         streams.LineTooLong(_) => fail Unavailable { problem: "it has a line of over a megabyte" }
         NotAnIndex(_) => fail Unavailable { problem: "it isn't an Argo index" }

@@ -223,7 +223,7 @@ test "a line that broke off after its first folder is seen, whichever line it ra
 test "the index is searched only if its status is 200" {
   status = u16(each(200..600))
   reply = web.reply(status, index_of([line("R7_001.nc", "180")]))
-  with Http = web.FakeHttp { replies: List.filled(max_attempts, reply) } {
+  with Http = web.FakeHttp { replies: List.filled(max_tries_per_call, reply) } {
     if status == 200 {
       expect archive().search(date_line()).choice.chosen.size == 1
     } else {

@@ -88,6 +88,10 @@ def test_only_a_whole_index_is_searched():
     expect_no_report(run_with_index(index_with_no_length))
 
 
+def test_an_index_that_breaks_off_is_started_four_times():
+    assert run_with_index(cut_index).requests == [INDEX] * 4
+
+
 def test_five_redirects_are_followed_and_no_more():
     for options in [], EXCLUDE_ANOTHER:
         expect_paired(run_moved(5, options))
@@ -123,6 +127,7 @@ def test_without_head_an_unlisted_excluded_review_may_exist():
 
 
 test_only_a_whole_index_is_searched()
+test_an_index_that_breaks_off_is_started_four_times()
 test_five_redirects_are_followed_and_no_more()
 test_a_redirect_with_a_bad_body_is_followed_only_without_exclude()
 test_the_archives_query_is_sent_after_a_redirect_only_with_exclude()
