@@ -1,11 +1,11 @@
 // An Argo Global Data Assembly Centre, or a mirror of one.
-import client
 import streams
 import system
 import web
 import ./index { Edition, Entry }
 import ./index_scan { Found, NotAnIndex }
 import ./place { Region }
+import ./redirects { Barred }
 
 // `excluded` has the names of files that mustn't be downloaded, from any folder.
 pub type Archive { client: web.Client, pub readonly excluded: Set<Text> }
@@ -14,8 +14,6 @@ pub type Archive { client: web.Client, pub readonly excluded: Set<Text> }
 // is started again by a new call, which has its own tries.
 const max_tries_per_call = 4
 const max_index_starts = 4
-
-const max_redirects = 5
 
 pub fn at(url: Url, excluded: Set<Text> = Set()) -> Archive {
   retry = web.Retry {
@@ -31,7 +29,7 @@ pub fn at(url: Url, excluded: Set<Text> = Set()) -> Archive {
 spec fn Archive.may_send(self, path: Url, request: web.Request) -> Bool {
   @excluded.is_empty()
     or (request.max_redirects == 0
-      and (request.method == "HEAD" or not @excluded.has(file_name(path))))
+      and (request.method == "HEAD" or not @excluded.has(redirects.file_name(path))))
 }
 
 pub data Unavailable { problem: Text }
@@ -51,6 +49,7 @@ pub fn Archive.search(self, region: Region) -> Found {
         web.SendResult(result) => fail Unavailable { problem: result.describe() }
         streams.LineTooLong(_) => fail Unavailable { problem: "it has a line of over a megabyte" }
         NotAnIndex(_) => fail Unavailable { problem: "it isn't an Argo index" }
+        Barred(barred) => fail Unavailable { problem: "{barred}" }
         Unavailable(failure) => fail failure
       }
     }
@@ -61,7 +60,7 @@ fn Archive.search_once(self, region: Region) -> Found {
   claim if succeeds { result.is_search_of(region) }
 
   request = web.Request { max_body: system.no_limit, decompress: true }
-  var call = @open("/ar_index_global_prof.txt", request)
+  var call = redirects.open(@client, @excluded, "/ar_index_global_prof.txt", request)
   if call.response.status != 200 {
     fail Unavailable { problem: "its status is {call.response.status}, and not 200" }
   }
@@ -151,7 +150,10 @@ fn Archive.fetch(self, listed: Entry, edition: Edition) -> Body {
   }
 
   path = address_of(wanted) else return :failed("its path isn't one inside the archive")
-  reply = @send(path, web.Request {}) catch e { return :failed(e.problem) }
+  reply = redirects.send(@client, @excluded, path, web.Request {}) catch barred {
+    return :failed("{barred}")
+  }
+
   match take reply {
     :response(response) if response.status == 200 => :bytes(response.body)
     :response(response) if response.status == 404 => :missing
@@ -162,64 +164,11 @@ fn Archive.fetch(self, listed: Entry, edition: Edition) -> Body {
 // Whether the archive says that it has no such file. This doesn't download it.
 fn Archive.lacks(self, entry: Entry) -> Bool {
   path = address_of(entry) else return false
-  reply = @send(path, web.Request { method: "HEAD" }) catch _ { return false }
+  reply = redirects.send(@client, @excluded, path, web.Request { method: "HEAD" }) catch _ {
+    return false
+  }
+
   reply is :response(response) and response.status == 404
 }
 
 fn address_of(entry: Entry) -> Url? { web.object_path("/dac/", entry.path()) }
-
-fn Archive.send(self, path: Url, request: web.Request) -> web.SendResult {
-  @follow(path, request, (next, hop) => @client.send(next, hop))
-}
-
-fn Archive.open(self, path: Url, request: web.Request) -> web.Call {
-  var opened: web.Call? = none
-  reply = @follow(path, request, (next, hop) => {
-    call = @client.open(next, hop) catch reply { return reply }
-    response = copy call.response
-    opened = call
-    :response(response)
-  })
-
-  opened else fail reply
-}
-
-// Makes a request by `send`, and follows its redirects inside the archive. It fails rather than
-// follow one to an excluded name, except that a HEAD may look for its own file in another folder.
-fn Archive.follow(
-  self,
-  path: Url,
-  request: web.Request,
-  send: fn(Url, web.Request) -> web.SendResult,
-) -> web.SendResult {
-  following = web.Request { ..request, max_redirects }
-  if @excluded.is_empty() { return send(path, following) }
-
-  var last_reply: web.SendResult? = none
-  _ = client.with_redirects(@client.site, path, following, (next, _) => {
-    name = file_name(next)
-    is_barred = @excluded.has(name) and not (request.method == "HEAD" and name == file_name(path))
-    last_reply = if is_barred {
-      none
-    } else {
-      send(next, web.Request { ..request, max_redirects: 0 })
-    }
-
-    last_reply else :canceled(none)
-  })
-
-  last_reply else fail Unavailable { problem: "it redirects to an excluded file" }
-}
-
-// The name that an address ends with, however it's spelled. A server behind a proxy may decode it
-// more than once.
-fn file_name(url: Str) -> Text {
-  var name = last_part(url.cut('?').0.bytes)
-  while name.has('%') and name.percent_decode() is some(decoded) { name = last_part(decoded) }
-  name.utf8_lossy()
-}
-
-fn last_part(path: [u8]) -> List<u8> {
-  trimmed = path.trim_chars("/")
-  trimmed.cut_last('/').1 else trimmed
-}

@@ -168,7 +168,10 @@ fn download_without(excluded: Text, name: Str, replies: List<web.SendResult>) ->
   listing = index.parse_line(line(name, "180")) else panic("that's a line")
   with Http = web.FakeHttp { replies } {
     download = at("https://argo.example", Set.of([excluded])).download(listing.entry, [])
-    (download.body, Http.sent.map(sent => "{sent.method} {file_name(sent.url)}").join(", "))
+    (
+      download.body,
+      Http.sent.map(sent => "{sent.method} {redirects.file_name(sent.url)}").join(", "),
+    )
   }
 }
 
