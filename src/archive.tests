@@ -1,4 +1,5 @@
 import time
+import ./index_samples
 import ./place { Fix, Separation }
 
 fn archive() -> Archive { at("https://argo.example/pub") }
@@ -9,7 +10,7 @@ fn date_line() -> Region {
 }
 
 fn line(name: Str, longitude: Str) -> Text {
-  "aoml/7/profiles/{name},20240305120000,-30,{longitude},P,846,AO,20240306000000"
+  index_samples.line("aoml/7/profiles/{name}", longitude)
 }
 
 fn index_of(lines: [Text]) -> Text {
@@ -60,14 +61,14 @@ test "an index that may have been cut short is refused" {
 
 // Returns the path and the body that a download gives, if the archive has these answers.
 fn download_from(name: Str, answers: [(Str, web.SendResult)]) -> (Text, Body) {
-  listing = index.parse_line(line(name, "180")) else panic("that's a line")
+  listed = index_samples.entry_at("aoml/7/profiles/{name}")
   var http = web.FakeHttp {}
   for (file, answer) in answers {
     http.by_url["https://argo.example/pub/dac/aoml/7/profiles/{file}"] = answer
   }
 
   with Http = edit http {
-    download = archive().download(listing.entry, [])
+    download = archive().download(listed, [])
     (download.entry.path().trim_prefix("aoml/7/profiles/"), download.body)
   }
 }
@@ -89,7 +90,11 @@ test "a preliminary edition doesn't stand in for a review that can't be fetched"
 }
 
 test "a path in the index can't lead out of the archive" {
-  expect download_from("../D7_001.nc", []).1 == :failed("its path isn't one inside the archive")
+  listed = index_samples.entry(:reviewed, 7, 1, folder: each("aoml/7/..", "aoml/7/profiles/.."))
+  with Http = web.FakeHttp {} {
+    download = archive().download(listed, [])
+    expect download.body == :failed("its path isn't one inside the archive")
+  }
 }
 
 test "a damaged line's review still replaces the preliminary edition" {
@@ -165,9 +170,9 @@ test "a line with a longitude that no place has isn't passed over in silence" {
 
 // Returns the body of a download that excludes one name, and the requests that it made.
 fn download_without(excluded: Text, name: Str, replies: List<web.SendResult>) -> (Body, Text) {
-  listing = index.parse_line(line(name, "180")) else panic("that's a line")
+  listed = index_samples.entry_at("aoml/7/profiles/{name}")
   with Http = web.FakeHttp { replies } {
-    download = at("https://argo.example", Set.of([excluded])).download(listing.entry, [])
+    download = at("https://argo.example", Set.of([excluded])).download(listed, [])
     (
       download.body,
       Http.sent.map(sent => "{sent.method} {redirects.file_name(sent.url)}").join(", "),

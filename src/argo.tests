@@ -1,15 +1,12 @@
 import time
 import ./argo_samples
 import ./netcdf_writer { Row }
+import ./series { readings }
 
 fn read_changed(mode: Str, changes: [(Str, Row)] = [], edition: Edition = :preliminary) -> Dive {
   var file = argo_samples.dive(7, 1, mode)
   for (name, row) in changes { file[name] = row }
   read(netcdf_writer.encode(file), ProfileId { probe: 7, cycle: 1 }, edition)
-}
-
-fn readings(series: Series) -> Text {
-  series.readings.map(reading => "{F64(reading.pressure)}:{F64(reading.value)}").join(" ")
 }
 
 test "a file gives its time, place and raw readings" {

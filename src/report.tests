@@ -1,5 +1,5 @@
 import ./compare { Comparison, Match, Method }
-import ./index { Edition, ProfileId }
+import ./index_samples { entry }
 import ./pairing { Pairing }
 import ./place { Separation }
 import ./survey { Outcome, Verdict }
@@ -10,13 +10,8 @@ const cruise = Cruise {
   method: Method { deep: 1000, step: 50, max_gap: 100, min_levels: 3 },
 }
 
-fn entry(edition: Edition, cycle: u32) -> Entry {
-  id = ProfileId { probe: 7, cycle }
-  Entry { id, edition, folder: "aoml", ending: "7_{cycle}.nc", updated: "" }
-}
-
 fn reviewed(cycle: u32, verdict: Verdict) -> Outcome {
-  Outcome { entry: entry(:reviewed, cycle), verdict }
+  Outcome { entry: entry(:reviewed, 7, cycle), verdict }
 }
 
 fn salty_by(offset: Offset) -> Verdict {
@@ -66,8 +61,8 @@ test "each rejection has its reason, and anything missing is said at the top" {
       reviewed(5, :rejected(:too_few_levels(1))),
       reviewed(6, :unavailable("it has no TEMP")),
     ],
-    replaced: [entry(:preliminary, 1)],
-    copies: [Entry { ..entry(:reviewed, 2), folder: "bodc" }],
+    replaced: [entry(:preliminary, 7, 1)],
+    copies: [Entry { ..entry(:reviewed, 7, 2), folder: "bodc" }],
     damaged_lines: [40, 41],
   }
 

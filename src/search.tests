@@ -1,9 +1,6 @@
-import ./index { Edition, Listing }
+import ./index { Listing }
+import ./index_samples { entry }
 import ./place { Fix, Separation }
-
-fn entry(edition: Edition, cycle: u32, folder: Str = "aoml", updated: Str = "2024") -> Entry {
-  Entry { id: ProfileId { probe: 7, cycle }, edition, folder, ending: "{cycle}", updated }
-}
 
 // Returns the paths that are chosen, replaced and copies. Each file comes with whether it's near.
 fn outcome(files: [(Entry, Bool)]) -> Text {
@@ -21,33 +18,37 @@ fn outcome(files: [(Entry, Bool)]) -> Text {
 }
 
 test "a reviewed edition replaces a preliminary one, even one that was updated later" {
-  files = [(entry(:preliminary, 1, updated: "2025"), true), (entry(:reviewed, 1), true)]
-  expect outcome(files) == "aoml/D1|aoml/R1|"
+  files = [(entry(:preliminary, 7, 1, updated: "2025"), true), (entry(:reviewed, 7, 1), true)]
+  expect outcome(files) == "aoml/D7_1.nc|aoml/R7_1.nc|"
 }
 
 test "a profile that its review moved away from the ship doesn't count" {
-  expect outcome([(entry(:preliminary, 1), true), (entry(:reviewed, 1), false)]) == "|aoml/R1|"
+  expect outcome([(entry(:preliminary, 7, 1), true), (entry(:reviewed, 7, 1), false)])
+    == "|aoml/R7_1.nc|"
 }
 
 test "a profile that its review moved toward the ship counts" {
-  expect outcome([(entry(:preliminary, 1), false), (entry(:reviewed, 1), true)]) == "aoml/D1||"
+  expect outcome([(entry(:preliminary, 7, 1), false), (entry(:reviewed, 7, 1), true)])
+    == "aoml/D7_1.nc||"
 }
 
 test "a review replaces no other profile" {
-  var descent = entry(:reviewed, 1)
+  var descent = entry(:reviewed, 7, 1)
   descent.id.is_descending = true
-  files = [(entry(:preliminary, 1), true), (descent, false), (entry(:reviewed, 2), true)]
-  expect outcome(files) == "aoml/D2 aoml/R1||"
+  files = [(entry(:preliminary, 7, 1), true), (descent, false), (entry(:reviewed, 7, 2), true)]
+  expect outcome(files) == "aoml/D7_2.nc aoml/R7_1.nc||"
 }
 
 test "a profile that's listed twice is chosen once, in its latest copy" {
-  first = entry(:reviewed, 1)
-  expect outcome([(first, true), (first, true)]) == "aoml/D1||"
-  expect outcome([(first, true), (entry(:reviewed, 1, "aoml", "2025"), true)]) == "aoml/D1||"
-  expect outcome([(first, true), (entry(:reviewed, 1, "bodc", "2025"), true)]) == "bodc/D1||aoml/D1"
+  first = entry(:reviewed, 7, 1, updated: "2024")
+  expect outcome([(first, true), (first, true)]) == "aoml/D7_1.nc||"
+  expect outcome([(first, true), (entry(:reviewed, 7, 1, "aoml", "2025"), true)])
+    == "aoml/D7_1.nc||"
+  expect outcome([(first, true), (entry(:reviewed, 7, 1, "bodc", "2025"), true)])
+    == "bodc/D7_1.nc||aoml/D7_1.nc"
 }
 
 test "a later copy that's far away doesn't cancel a nearby one" {
-  files = [(entry(:reviewed, 1), true), (entry(:reviewed, 1, "bodc", "2025"), false)]
-  expect outcome(files) == "aoml/D1||"
+  files = [(entry(:reviewed, 7, 1), true), (entry(:reviewed, 7, 1, "bodc", "2025"), false)]
+  expect outcome(files) == "aoml/D7_1.nc||"
 }

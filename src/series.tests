@@ -4,6 +4,11 @@ fn flagged(pressure: Pressure, value: Value) -> Sample {
   Sample { pressure, value, is_flagged: true }
 }
 
+// Writes each reading as its pressure and its value, as in "1000:5.25 1100:4.5".
+pub fn readings(series: Series) -> Text {
+  series.readings.map(reading => "{F64(reading.pressure)}:{F64(reading.value)}").join(" ")
+}
+
 test "a value between two readings is on the line between them" {
   series = Series.of([good(1100, 3), good(1000, 4)])
   expect series.value_at(1000, 100) == 4

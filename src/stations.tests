@@ -1,9 +1,7 @@
+import ./series { readings }
+
 const header = "station,time,latitude,longitude,pressure,temperature,salinity"
 const here = "A,2024-03-05T12:00:00Z,-30,179.9"
-
-fn readings(series: Series) -> List<Text> {
-  series.readings.map(reading => "{F64(reading.pressure)}:{F64(reading.value)}")
-}
 
 fn problem(text: Str) -> Text {
   _ = read(text) catch e { return "{e.line}: {e.problem}" }
@@ -19,8 +17,8 @@ test "rows are gathered by station, in any order" {
     B, 2024-03-05 12:00, -30, 179.9, 1000, 5.25, 34.3
     """)
   expect stations.map(station => station.name) == ["B", "A"]
-  expect readings(stations[0].profile.temperature) == ["1000:5.25", "1100:4.5"]
-  expect readings(stations[0].profile.salinity) == ["1000:34.3", "1100:34.4"]
+  expect readings(stations[0].profile.temperature) == "1000:5.25 1100:4.5"
+  expect readings(stations[0].profile.salinity) == "1000:34.3 1100:34.4"
   expect "{stations[1].fix.time}" == "2024-03-05T14:00:00.000Z"
   expect (stations[1].fix.latitude, stations[1].fix.longitude) == (-31, -179)
 }
@@ -36,8 +34,8 @@ test "flagged and missing readings are dropped, each quantity by itself" {
     {here},6,-999.0,35,1,1,2.0
     {here},,16,36,1,1,1
     """)
-  expect readings(stations[0].profile.temperature) == ["1:10", "3:12"]
-  expect readings(stations[0].profile.salinity) == ["1:30", "2:31", "6:35"]
+  expect readings(stations[0].profile.temperature) == "1:10 3:12"
+  expect readings(stations[0].profile.salinity) == "1:30 2:31 6:35"
 }
 
 test "any flag but a blank, 1 or 2 drops its reading" {
@@ -49,12 +47,12 @@ test "any flag but a blank, 1 or 2 drops its reading" {
     {here},0,34,1
     {here},10,35,{flag}
     """)
-  expect readings(stations[0].profile.salinity) == ["0:34"]
+  expect readings(stations[0].profile.salinity) == "0:34"
 }
 
 test "a depth in metres becomes a pressure, as in Saunders's check value" {
   stations = read("station,time,latitude,longitude,depth,temperature\n{here},7321.45,1.5")
-  expect readings(stations[0].profile.temperature) == ["7500.01:1.5"]
+  expect readings(stations[0].profile.temperature) == "7500.01:1.5"
 }
 
 test "a mistake in the header is refused" {

@@ -1,7 +1,8 @@
 import web
 import ./argo_samples
 import ./compare
-import ./index { Edition, Listing, ProfileId }
+import ./index { Edition, Listing }
+import ./index_samples { entry }
 import ./netcdf_writer
 import ./place { Region }
 import ./report
@@ -19,11 +20,6 @@ fn cruise() -> Cruise {
     reach: Separation { km: 100, time: 240h },
     method: Method { deep: 1000, step: 50, max_gap: 100, min_levels: 3 },
   }
-}
-
-fn entry(edition: Edition, probe: u32, cycle: u32) -> Entry {
-  id = ProfileId { probe, cycle }
-  Entry { id, edition, folder: "aoml", ending: "{probe}_{cycle}.nc", updated: "" }
 }
 
 fn file(probe: u32, cycle: u32, mode: Str) -> List<u8> {
@@ -128,18 +124,23 @@ test "a preliminary file counts as preliminary in any mode" {
   expect survey.offsets(7, :salinity) == if mode == "R" { [0.059] } else { [0.01] }
 }
 
-data IndexLine { edition: Edition, is_elsewhere: Bool, is_later: Bool }
+// One of the ways that an archive may file the same profile.
+data Filing { edition: Edition, is_elsewhere: Bool, is_padded: Bool, is_later: Bool }
+
+fn Filing.entry(self) -> Entry {
+  Entry {
+    ..entry(@edition, 7, 1),
+    folder: if @is_elsewhere { "bodc" } else { "aoml" },
+    ending: if @is_padded { "7_001.nc" } else { "7_1.nc" },
+    updated: if @is_later { "2025" } else { "2024" },
+  }
+}
 
 test "the report has one row for each nearby file, however it's listed" (
-  lines: List<IndexLine>,
+  in_index: List<Filing>,
   has_review: Bool,
 ) {
-  listed = lines.map(line => Entry {
-    ..entry(line.edition, 7, 1),
-    folder: if line.is_elsewhere { "bodc" } else { "aoml" },
-    updated: if line.is_later { "2025" } else { "2024" },
-  })
-
+  listed = in_index.map(filing => filing.entry())
   var files: List<(Text, List<u8>)> = [("aoml/R7_1", file(7, 1, "R"))]
   if has_review { files.push(("aoml/D7_1", file(7, 1, "D"))) }
   text = report.write(survey_of(listed, files), cruise())
@@ -202,17 +203,6 @@ test "a copy under another name counts in place of an excluded one" {
   ]
   survey = survey_of(listed, files, ["{letter}7_001.nc"])
   expect survey.outcomes[0].entry.name() == "{letter}7_1.nc" and survey.probes() == [7]
-}
-
-data Filing { edition: Edition, is_elsewhere: Bool, is_padded: Bool, is_later: Bool }
-
-fn Filing.entry(self) -> Entry {
-  Entry {
-    ..entry(@edition, 7, 1),
-    folder: if @is_elsewhere { "bodc" } else { "aoml" },
-    ending: if @is_padded { "7_001.nc" } else { "7_1.nc" },
-    updated: if @is_later { "2025" } else { "2024" },
-  }
 }
 
 test "what's in an excluded file changes nothing, and every nearby file has one row" (
