@@ -1,4 +1,4 @@
-// An Argo Global Data Assembly Centre, or a mirror of one.
+// Fetches the index and the profiles' files from an Argo Global Data Assembly Centre, or a mirror.
 import streams
 import system
 import web
@@ -26,7 +26,7 @@ pub fn at(url: Url, excluded: Set<Text> = Set()) -> Archive {
 }
 
 // Whether a request can't download an excluded file, even by a redirect that the client follows.
-spec fn Archive.may_send(self, path: Url, request: web.Request) -> Bool {
+pub spec fn Archive.may_send(self, path: Url, request: web.Request) -> Bool {
   @excluded.is_empty()
     or (request.max_redirects == 0
       and (request.method == "HEAD" or not @excluded.has(redirects.file_name(path))))
@@ -77,53 +77,10 @@ fn Archive.search_once(self, region: Region) -> Found {
   found
 }
 
-// `entry` is the file that was fetched, or that should have been.
-pub data Download { entry: Entry, body: Body }
 pub type Body = bytes(List<u8>) | missing | failed(problem: Text) | excluded
 
-// The index lags behind the files, so this asks for the reviewed edition even if only the
-// preliminary one is listed. It may be beside any of `copies` that's of the same profile.
-pub fn Archive.download(self, listed: Entry, copies: [Entry]) -> Download {
-  claim result.entry.id == listed.id
-  claim if listed.edition == :reviewed { result.entry.edition == :reviewed }
-  claim if result.entry.edition == listed.edition { result.entry == listed }
-  claim (result.body is :excluded) == @excluded.has(result.entry.name())
-  claim before web.Client.send(_, path, request) { @may_send(path, request) }
-
-  // Only a 404 shows that there's no review. A failure to fetch one doesn't.
-  claim if result.entry.edition == :preliminary {
-    Archive.fetch(_, listed, :reviewed) returned :missing and every other in copies {
-      other.id != listed.id or Archive.fetch(_, other, :reviewed) returned :missing
-    }
-  }
-
-  claim any Archive.fetch(_, asked, edition) returned body {
-    (asked == listed or copies.has(asked))
-      and result.entry == Entry { ..asked, edition }
-      and result.body == body
-  }
-
-  if listed.edition == :reviewed {
-    return Download { entry: listed, body: @fetch(listed, :reviewed) }
-  }
-
-  // Copies can have different names, so a review that isn't excluded is asked for first.
-  files = ([listed] + copies.filter(other => other.id == listed.id)).sorted_by(
-    known => @excluded.has(Entry { ..known, edition: :reviewed }.name())
-  )
-  for at, known in files {
-    invariant every asked in files[..at] { Archive.fetch(_, asked, :reviewed) returned :missing }
-
-    body = @fetch(known, :reviewed)
-    if body is not :missing {
-      return Download { entry: Entry { ..known, edition: :reviewed }, body }
-    }
-  }
-
-  Download { entry: listed, body: @fetch(listed, :preliminary) }
-}
-
-fn Archive.fetch(self, listed: Entry, edition: Edition) -> Body {
+// Fetches one edition of a file that the index lists, from that file's folder.
+pub fn Archive.fetch(self, listed: Entry, edition: Edition) -> Body {
   // An excluded file is never downloaded, and isn't even looked for if it's the one that's listed.
   claim before web.Client.send(_, _, request) {
     if @excluded.has(Entry { ..listed, edition }.name()) {

@@ -1,8 +1,9 @@
 // Fetches and judges every profile that a search found, and works out each probe's offset.
 import tasks
-import ./archive { Archive, Download }
+import ./archive { Archive }
 import ./argo { Dive }
 import ./compare { Method, Offset, Quantity }
+import ./editions { Download }
 import ./index { Entry }
 import ./index_scan { Found }
 import ./pairing { Mismatch, Pairing }
@@ -69,7 +70,7 @@ pub fn run(source: Archive, found: Found, cruise: Cruise) -> Survey {
 
   // Each outcome is the verdict on the file that it names.
   claim every outcome in result.outcomes {
-    any Archive.download(_, _, _) returned download {
+    any editions.download(_, _, _) returned download {
       outcome.entry == download.entry and identical(outcome.verdict, judge(download, cruise))
     }
   }
@@ -77,7 +78,7 @@ pub fn run(source: Archive, found: Found, cruise: Cruise) -> Survey {
   // Nothing is paired, or even judged, as reviewed unless the file that came says so itself.
   claim every outcome in result.outcomes {
     if outcome.entry.edition == :reviewed and outcome.verdict is :paired(_) | :rejected(_) {
-      any Archive.download(_, _, _) returned download {
+      any editions.download(_, _, _) returned download {
         outcome.entry == download.entry
           and download.body is :bytes(bytes)
           and argo.says_reviewed(bytes)
@@ -97,7 +98,7 @@ pub fn run(source: Archive, found: Found, cruise: Cruise) -> Survey {
   }
 
   // A review is looked for beside every copy.
-  claim before Archive.download(_, _, copies) { copies == found.choice.copies }
+  claim before editions.download(_, _, copies) { copies == found.choice.copies }
 
   // A file is only called replaced if the index names its review, or the review was read.
   claim every entry in result.replaced {
@@ -110,7 +111,7 @@ pub fn run(source: Archive, found: Found, cruise: Cruise) -> Survey {
 
   chosen = found.choice.chosen.values()
   outcomes = tasks.map(chosen, max_tasks: downloads_at_once, listed => {
-    download = source.download(listed, found.choice.copies)
+    download = editions.download(source, listed, found.choice.copies)
     Outcome { entry: download.entry, verdict: judge(download, cruise) }
   })
 
