@@ -1,10 +1,8 @@
 // Writes a survey as text: each probe's offset, then the pairings, then what was rejected.
 import unicode
 import ./compare { Matching, Offset, Quantity }
-import ./index { Entry }
-import ./pairing { Mismatch }
 import ./series { Amount, Decibars }
-import ./survey { Cruise, Survey }
+import ./survey { Cruise, Reason, Rejection, Survey }
 
 pub fn write(results: Survey, cruise: Cruise) -> Text {
   proved require results.has_each_profile_once()
@@ -41,11 +39,7 @@ fn summary(results: Survey, cruise: Cruise) -> Text {
     text += "starting with line {first}.\n"
   }
 
-  rejected_names = Set.of(rejections(results, cruise).map(((entry, _)) => entry.name()))
-  for name in results.excluded {
-    if not rejected_names.has(name) { text += "Found nothing to exclude for {name}.\n" }
-  }
-
+  for name in results.unused_exclusions { text += "Found nothing to exclude for {name}.\n" }
   if shortfall(results) is some(missing) { text += "INCOMPLETE: {missing}.\n" }
   text
 }
@@ -115,64 +109,43 @@ fn pairings_table(results: Survey, matching: Matching) -> Text {
   section("Pairings", headings + by_quantity, 4, rows)
 }
 
-const left_out = "left out by --exclude"
-
-// Returns each file that isn't paired, with the reason.
-fn rejections(results: Survey, cruise: Cruise) -> List<(Entry, Text)> {
-  claim every outcome in results.outcomes {
-    outcome.verdict is :paired(_) or any row in result { row.0 == outcome.entry }
-  }
-
-  claim every entry in results.replaced + results.set_aside + results.copies {
-    any row in result { row.0 == entry }
-  }
-
-  claim every row in result {
-    if results.excluded.has(row.0.name()) { row.1 == left_out }
-  }
-
-  unpaired: List<(Entry, Text)> = results.outcomes.filter_map(outcome => match outcome.verdict {
-    :paired(_) => none
-    :rejected(mismatch) => (outcome.entry, explain(mismatch, cruise))
-    :unavailable(problem) => (outcome.entry, "unavailable: {problem}")
-    :excluded => (outcome.entry, left_out)
-  })
-
-  replaced: List<(Entry, Text)> =
-    results.replaced.map(entry => (entry, "replaced by its reviewed edition"))
-  set_aside = results.set_aside.map(entry => (entry, why_set_aside(entry, results)))
-  copies: List<(Entry, Text)> =
-    results.copies.map(entry => (entry, "a copy of a profile that's filed elsewhere"))
-  rejected = unpaired + replaced + set_aside + copies
-  rejected.map(((entry, reason)) => {
-    (entry, if results.excluded.has(entry.name()) { left_out } else { reason })
-  })
-}
-
 fn rejections_table(results: Survey, cruise: Cruise) -> Text {
-  rejected = rejections(results, cruise).sorted_by(((entry, _)) => entry.id)
-  rows: List<List<Text>> = rejected.map(((entry, reason)) => [entry.path(), reason])
-
   // The index may list a file more than once.
-  section("Rejected", ["file", "reason"], 2, Set.of(rows).keys())
+  rows = Set.of(rejection_rows(results.rejections(), cruise)).keys()
+  section("Rejected", ["file", "reason"], 2, rows)
 }
 
-fn why_set_aside(entry: Entry, results: Survey) -> Text {
-  review = results.outcomes.first_where(outcome => outcome.entry.id == entry.id)
-  state = if review?.verdict is some(:excluded) { "excluded" } else { "unavailable" }
-  "set aside, since it may have a review that's {state}"
+fn rejection_rows(rejections: [Rejection], cruise: Cruise) -> List<List<Text>> {
+  claim every rejection in rejections {
+    any row in result {
+      row is [file, reason]
+        and file == rejection.entry.path()
+        and reason == explain(rejection.reason, cruise)
+    }
+  }
+
+  in_order = rejections.sorted_by(rejection => rejection.entry.id)
+  in_order.map(rejection => [rejection.entry.path(), explain(rejection.reason, cruise)])
 }
 
-fn explain(mismatch: Mismatch, cruise: Cruise) -> Text {
-  match mismatch {
-    :flagged_fix => "its time or position is flagged or missing"
-    :out_of_reach => "the time and position in its file aren't near any station"
-    :no_good_readings => "all of its readings are flagged or missing"
-    :too_shallow(deepest) => "its good readings end at {dbar(deepest)}"
-    :too_few_levels(most) => {
+fn explain(reason: Reason, cruise: Cruise) -> Text {
+  claim if reason is :excluded { result == "left out by --exclude" }
+
+  match reason {
+    :mismatch(:flagged_fix) => "its time or position is flagged or missing"
+    :mismatch(:out_of_reach) => "the time and position in its file aren't near any station"
+    :mismatch(:no_good_readings) => "all of its readings are flagged or missing"
+    :mismatch(:too_shallow(deepest)) => "its good readings end at {dbar(deepest)}"
+    :mismatch(:too_few_levels(most)) => {
       levels = most.with_noun("deep level", "deep levels")
       "it shares at most {levels} with a nearby station, and needs {cruise.method.min_levels}"
     }
+    :unavailable(problem) => "unavailable: {problem}"
+    :excluded => "left out by --exclude"
+    :replaced => "replaced by its reviewed edition"
+    :set_aside(:unavailable) => "set aside, since it may have a review that's unavailable"
+    :set_aside(:excluded) => "set aside, since it may have a review that's excluded"
+    :duplicate => "a copy of a profile that's filed elsewhere"
   }
 }
 

@@ -2,7 +2,7 @@ import ./compare { Comparison, Match, Method }
 import ./index_samples { entry }
 import ./pairing { Pairing }
 import ./place { Separation }
-import ./survey { Outcome, Verdict }
+import ./survey { Outcome, Rejection, Verdict }
 
 const cruise = Cruise {
   stations: [],
@@ -54,15 +54,17 @@ test "a probe's offset is the median of its pairings, which are listed in order"
 test "each rejection has its reason, and anything missing is said at the top" {
   results = Survey {
     outcomes: [
-      reviewed(1, :rejected(:flagged_fix)),
-      reviewed(2, :rejected(:out_of_reach)),
-      reviewed(3, :rejected(:no_good_readings)),
-      reviewed(4, :rejected(:too_shallow(980.5))),
-      reviewed(5, :rejected(:too_few_levels(1))),
-      reviewed(6, :unavailable("it has no TEMP")),
+      reviewed(1, :rejected(:mismatch(:flagged_fix))),
+      reviewed(2, :rejected(:mismatch(:out_of_reach))),
+      reviewed(3, :rejected(:mismatch(:no_good_readings))),
+      reviewed(4, :rejected(:mismatch(:too_shallow(980.5)))),
+      reviewed(5, :rejected(:mismatch(:too_few_levels(1)))),
+      reviewed(6, :rejected(:unavailable("it has no TEMP"))),
     ],
-    replaced: [entry(:preliminary, 7, 1)],
-    copies: [Entry { ..entry(:reviewed, 7, 2), folder: "bodc" }],
+    other_files: [
+      Rejection { entry: entry(:preliminary, 7, 1), reason: :replaced },
+      Rejection { entry: entry(:reviewed, 7, 2, "bodc"), reason: :duplicate },
+    ],
     damaged_lines: [40, 41],
   }
 

@@ -8,7 +8,7 @@ import ./index { Entry }
 import ./index_scan { Found }
 import ./pairing { Mismatch, Pairing }
 import ./place { Separation }
-import ./search
+import ./search { Choice }
 import ./series { Amount }
 import ./stations { Station }
 
@@ -17,21 +17,32 @@ const downloads_at_once = 4
 
 pub data Cruise { stations: List<Station>, reach: Separation, method: Method }
 
-pub type Verdict = paired(Pairing) | rejected(Mismatch) | unavailable(problem: Text) | excluded
-pub data Outcome { entry: Entry, verdict: Verdict }
+// Why a file isn't paired.
+pub type Reason =
+  | mismatch(Mismatch)          // It was read, but no station will do.
+  | unavailable(problem: Text)  // It couldn't be fetched or read.
+  | excluded                    // This takes the place of any other reason.
+  | replaced                    // Its review is in the index, or was read.
+  | set_aside(UnreadReview)     // Asking for its unlisted review gave neither that nor a 404.
+  | duplicate                   // Another copy of it was chosen.
 
-// There's one outcome for each profile. Its other files are in `replaced`, `set_aside` or `copies`.
-// A preliminary file is set aside if asking for an unlisted review gave neither that nor a 404.
-// `excluded` has the names that were to be left out, whether or not any file has them.
+pub type UnreadReview = unavailable | excluded
+
+pub type Verdict = paired(Pairing) | rejected(Reason)
+pub data Outcome { entry: Entry, verdict: Verdict }
+pub data Rejection { entry: Entry, reason: Reason }
+
+// There's one outcome for each profile, and the rest of its files are in `other_files`.
+// `unused_exclusions` has the excluded names that left nothing out, in the order given.
 pub data Survey {
   outcomes: List<Outcome>,
-  replaced: List<Entry> = [],
-  set_aside: List<Entry> = [],
-  copies: List<Entry> = [],
+  other_files: List<Rejection> = [],
   damaged_lines: List<Size> = [],
   passed_over: List<Size> = [],
-  excluded: Set<Text> = Set(),
+  unused_exclusions: List<Text> = [],
 }
+
+spec fn Outcome.was_read(self) -> Bool { @verdict is :paired(_) | :rejected(:mismatch(_)) }
 
 pub spec fn Survey.has_each_profile_once(self) -> Bool {
   every later in 0..@outcomes.size {
@@ -54,9 +65,7 @@ pub spec fn Survey.accounts_for(self, found: Found) -> Bool {
 // Whether this file has an outcome, or is among a profile's other files.
 spec fn Survey.mentions(self, entry: Entry) -> Bool {
   (any outcome in @outcomes { outcome.entry.is_same_file(entry) })
-    or (any other in @replaced { other.is_same_file(entry) })
-    or (any other in @set_aside { other.is_same_file(entry) })
-    or @copies.has(entry)
+    or any other in @other_files { other.entry.is_same_file(entry) }
 }
 
 pub fn run(source: Archive, found: Found, cruise: Cruise) -> Survey {
@@ -77,7 +86,7 @@ pub fn run(source: Archive, found: Found, cruise: Cruise) -> Survey {
 
   // Nothing is paired, or even judged, as reviewed unless the file that came says so itself.
   claim every outcome in result.outcomes {
-    if outcome.entry.edition == :reviewed and outcome.verdict is :paired(_) | :rejected(_) {
+    if outcome.entry.edition == :reviewed and outcome.was_read() {
       any editions.download(_, _, _) returned download {
         outcome.entry == download.entry
           and download.body is :bytes(bytes)
@@ -87,9 +96,12 @@ pub fn run(source: Archive, found: Found, cruise: Cruise) -> Survey {
   }
 
   // Just the excluded files are left out, so none of them is paired or counts as unavailable.
-  claim identical(result.excluded, source.excluded)
   claim every outcome in result.outcomes {
-    (outcome.verdict is :excluded) == source.excluded.has(outcome.entry.name())
+    (outcome.verdict is :rejected(:excluded)) == source.excluded.has(outcome.entry.name())
+  }
+
+  claim every other in result.other_files {
+    (other.reason is :excluded) == source.excluded.has(other.entry.name())
   }
 
   // No nearby file is lost, whatever is excluded.
@@ -97,57 +109,122 @@ pub fn run(source: Archive, found: Found, cruise: Cruise) -> Survey {
     if search.lists_near(found.choice.lines, found.choice.region, entry) { result.mentions(entry) }
   }
 
+  // A profile's file that was neither read nor excluded counts as unavailable.
+  claim every outcome in result.outcomes {
+    outcome.was_read() or outcome.verdict is :rejected(:unavailable(_) | :excluded)
+  }
+
   // A review is looked for beside every copy.
   claim before editions.download(_, _, copies) { copies == found.choice.copies }
 
   // A file is only called replaced if the index names its review, or the review was read.
-  claim every entry in result.replaced {
-    search.is_superseded(found.choice.lines, entry) or any outcome in result.outcomes {
-      outcome.entry.id == entry.id
-        and outcome.entry.edition == :reviewed
-        and outcome.verdict is :paired(_) | :rejected(_)
+  claim every other in result.other_files {
+    if other.reason is :replaced {
+      search.is_superseded(found.choice.lines, other.entry) or any outcome in result.outcomes {
+        outcome.entry.id == other.entry.id
+          and outcome.entry.edition == :reviewed
+          and outcome.was_read()
+      }
     }
   }
 
-  chosen = found.choice.chosen.values()
-  outcomes = tasks.map(chosen, max_tasks: downloads_at_once, listed => {
-    download = editions.download(source, listed, found.choice.copies)
-    Outcome { entry: download.entry, verdict: judge(download, cruise) }
-  })
+  outcomes = judge_chosen(source, found.choice, cruise)
+  other_files = reject_other_files(found.choice, outcomes, source.excluded)
+  prove every at, listed in found.choice.chosen.values() {
+    outcomes[at].entry == listed or other_files.any(other => other.entry == listed)
+  }
 
-  var replaced = found.choice.replaced, set_aside = List<Entry>()
-  for at, listed in chosen {
-    invariant every done in 0..at {
-      outcomes[done].entry == chosen[done]
-        or replaced.has(chosen[done])
-        or set_aside.has(chosen[done])
-    }
-
-    outcome = outcomes[at]
-    if outcome.entry.edition == listed.edition { continue }
-    match outcome.verdict {
-      :paired(_) | :rejected(_) => replaced.push(listed)
-      :unavailable(_) | :excluded => set_aside.push(listed)
-    }
+  prove every _, listed in found.choice.chosen {
+    outcomes.any(outcome => outcome.entry == listed)
+      or other_files.any(other => other.entry == listed)
   }
 
   Survey {
+    unused_exclusions: unused_exclusions(source.excluded, outcomes, other_files),
     outcomes,
-    replaced,
-    set_aside,
-    copies: found.choice.copies,
+    other_files,
     damaged_lines: found.damaged_lines,
     passed_over: found.passed_over,
-    excluded: source.excluded,
   }
+}
+
+// Fetches and judges the best edition of each chosen file, in order.
+fn judge_chosen(source: Archive, choice: Choice, cruise: Cruise) -> List<Outcome> {
+  claim result.size == choice.chosen.size
+  claim every at, listed in choice.chosen.values() {
+    judged = result[at].entry
+    judged == listed
+      or (judged.id == listed.id and judged.edition == :reviewed and listed.edition == :preliminary)
+  }
+
+  tasks.map(choice.chosen.values(), max_tasks: downloads_at_once, listed => {
+    download = editions.download(source, listed, choice.copies)
+    Outcome { entry: download.entry, verdict: judge(download, cruise) }
+  })
+}
+
+// Gives a reason for each nearby file that has no outcome. `outcomes` is in the order of those
+// chosen.
+fn reject_other_files(choice: Choice, outcomes: [Outcome], excluded: Set<Text>) -> List<Rejection> {
+  require outcomes.size == choice.chosen.size
+  claim every entry in choice.replaced { result.any(other => other.entry == entry) }
+  claim every entry in choice.copies { result.any(other => other.entry == entry) }
+  claim every at, listed in choice.chosen.values() {
+    outcomes[at].entry.edition == listed.edition or result.any(other => other.entry == listed)
+  }
+
+  claim every other in result {
+    (other.reason is :excluded) == excluded.has(other.entry.name())
+  }
+
+  claim every other in result {
+    if other.reason is :replaced {
+      choice.replaced.has(other.entry) or any at, listed in choice.chosen.values() {
+        listed == other.entry
+          and outcomes[at].entry.edition != listed.edition
+          and outcomes[at].was_read()
+      }
+    }
+  }
+
+  var rejections = choice.replaced.map(entry => reject(entry, :replaced, excluded))
+  for at, listed in choice.chosen.values() {
+    outcome = outcomes[at]
+    if outcome.entry.edition == listed.edition { continue }
+    rejections.push(reject(listed, reason_after_review(outcome.verdict), excluded))
+  }
+
+  rejections + choice.copies.map(entry => reject(entry, :duplicate, excluded))
+}
+
+fn reject(entry: Entry, reason: Reason, excluded: Set<Text>) -> Rejection {
+  Rejection { entry, reason: if excluded.has(entry.name()) { :excluded } else { reason } }
+}
+
+// Why a preliminary file isn't paired, given the verdict on a review that the index doesn't list.
+table reason_after_review(review: Verdict) -> Reason {
+  :paired(_) or :rejected(:mismatch(_)) => :replaced
+  :rejected(:excluded)                  => :set_aside(:excluded)
+  :rejected(_)                          => :set_aside(:unavailable)
+}
+
+fn unused_exclusions(
+  excluded: Set<Text>,
+  outcomes: [Outcome],
+  other_files: [Rejection],
+) -> List<Text> {
+  var names = Set.of(outcomes.map(outcome => outcome.entry.name()))
+  names.extend(other_files.map(other => other.entry.name()))
+  excluded.keys().filter(name => not names.has(name))
 }
 
 spec fn is_verdict_on(dive: Dive, cruise: Cruise, verdict: Verdict) -> Bool {
   Cruise { stations, reach, method } = cruise
   match verdict {
     :paired(given) => pairing.pair(dive, stations, reach, method) returns p and identical(given, p)
-    :rejected(reason) => pairing.pair(dive, stations, reach, method) fails e and reason == e
-    :unavailable(_) | :excluded => false
+    :rejected(:mismatch(reason)) =>
+      pairing.pair(dive, stations, reach, method) fails e and reason == e
+    :rejected(_) => false
   }
 }
 
@@ -156,33 +233,52 @@ fn judge(download: Download, cruise: Cruise) -> Verdict {
       and argo.read(bytes, download.entry.id, download.entry.edition) returns dive {
     is_verdict_on(dive, cruise, result)
   } else if download.body is :excluded {
-    result is :excluded
+    result is :rejected(:excluded)
   } else {
-    result is :unavailable(_)
+    result is :rejected(:unavailable(_))
   }
 
   dive = match download.body {
     :bytes(bytes) => argo.read(bytes, download.entry.id, download.entry.edition) catch e {
-      return :unavailable(e.problem)
+      return :rejected(:unavailable(e.problem))
     }
-    :missing => return :unavailable("the archive lists it, but doesn't have it")
-    :failed(problem) => return :unavailable(problem)
-    :excluded => return :excluded
+    :missing => return :rejected(:unavailable("the archive lists it, but doesn't have it"))
+    :failed(problem) => return :rejected(:unavailable(problem))
+    :excluded => return :rejected(:excluded)
   }
 
   :paired(pairing.pair(dive, cruise.stations, cruise.reach, cruise.method) catch mismatch {
-    return :rejected(mismatch)
+    return :rejected(:mismatch(mismatch))
   })
 }
 
+// Returns each file that isn't paired.
+pub fn Survey.rejections(self) -> List<Rejection> {
+  claim every rejection: Rejection {
+    result.has(rejection)
+      == (@other_files.has(rejection) or any outcome in @outcomes {
+        outcome.entry == rejection.entry
+          and outcome.verdict is :rejected(reason)
+          and reason == rejection.reason
+      })
+  }
+
+  unpaired = @outcomes.filter_map(outcome => match outcome.verdict {
+    :paired(_) => none
+    :rejected(reason) => Rejection { entry: outcome.entry, reason }
+  })
+
+  unpaired + @other_files
+}
+
 pub fn Survey.unavailable_count(self) -> Size {
-  @outcomes.count(outcome => outcome.verdict is :unavailable(_))
+  @outcomes.count(outcome => outcome.verdict is :rejected(:unavailable(_)))
 }
 
 pub fn Survey.is_complete(self) -> Bool {
   claim result
     == (@damaged_lines.is_empty()
-      and every outcome in @outcomes { outcome.verdict is :paired(_) | :rejected(_) | :excluded })
+      and every outcome in @outcomes { outcome.verdict is not :rejected(:unavailable(_)) })
 
   @unavailable_count() == 0 and @damaged_lines.is_empty()
 }

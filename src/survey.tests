@@ -50,7 +50,7 @@ test "each probe has the offsets of its own pairings" {
       ("aoml/R7_2", file(7, 2, "R")),
     ],
   )
-  expect survey.is_complete() and survey.replaced.is_empty()
+  expect survey.is_complete() and survey.other_files.is_empty()
   expect survey.probes() == [7, 8]
   expect survey.offsets(7, :salinity) == [0.01, 0.059]
   expect survey.offsets(8, :salinity) == [0.01]
@@ -62,7 +62,7 @@ test "a review that the index doesn't list replaces the preliminary edition" {
   listed = entry(:preliminary, 7, 1)
   survey = survey_of([listed], [("aoml/D7_1", file(7, 1, "D")), ("aoml/R7_1", file(7, 1, "R"))])
   expect survey.offsets(7, :salinity) == [0.01]
-  expect survey.replaced == [listed]
+  expect survey.other_files == [Rejection { entry: listed, reason: :replaced }]
 }
 
 test "a profile counts once, however many editions and copies of it are listed" {
@@ -82,7 +82,10 @@ test "a review that's beside an older copy replaces the preliminary edition" {
   survey = survey_of([older, latest], files)
   expect survey.outcomes.map(outcome => outcome.entry.path()) == ["aoml/D7_1.nc"]
   expect survey.offsets(7, :salinity) == [0.01]
-  expect survey.replaced == [latest]
+  expect survey.other_files == [
+    Rejection { entry: latest, reason: :replaced },
+    Rejection { entry: older, reason: :duplicate },
+  ]
 }
 
 test "a preliminary edition counts only if no folder that lists it has a review" {
