@@ -1,6 +1,7 @@
 // Feeds the index to a search line by line, and sorts its damaged lines by whether they may hide a
 // nearby profile.
 import streams
+import web
 import ./index { Line }
 import ./place { Region }
 import ./search { Choice, Search }
@@ -29,7 +30,11 @@ pub spec fn Found.is_search_of(self, region: Region) -> Bool {
 }
 
 // `source` gives the index a piece at a time, and then none.
-pub fn run<E>(region: Region, excluded: Set<Text>, source: fn() -> List<u8>? fails E) -> Found {
+pub fn run(
+  region: Region,
+  excluded: Set<Text>,
+  source: fn() -> List<u8>? fails web.SendResult,
+) -> Found {
   claim if succeeds { result.is_search_of(region) }
 
   // The choice is made from all the lines that were read, and no others.
