@@ -18,7 +18,7 @@ ProfileId is Ordered
 
 // One file in the archive. `ending` is the rest of its name, after the edition's letter, and
 // `updated` is a time as YYYYMMDDhhmmss, which sorts as text, or is blank.
-pub data Entry { id: ProfileId, edition: Edition, folder: Text, ending: Text, updated: Text }
+pub data Entry { id: ProfileId, edition: Edition, folder: Text, ending: Text, updated: Text = "" }
 
 pub fn Entry.name(self) -> Text { "{@edition.letter}{@ending}" }
 pub fn Entry.path(self) -> Text { "{@folder}/{@name()}" }
@@ -44,7 +44,7 @@ pub fn read_line(line: [u8], has_ending: Bool = true) -> Line {
 
   if is_garbled(line) {
     // A path may be followed by zeros or by another path, in place of its comma.
-    named = up_to_each_nc(line.utf8_lossy()).filter_map(path => parse_path(path, updated: ""))
+    named = up_to_each_nc(line.utf8_lossy()).filter_map(path => parse_path(path))
     return :damaged(named, none)
   }
 
@@ -55,7 +55,7 @@ pub fn read_line(line: [u8], has_ending: Bool = true) -> Line {
   }
 
   // Two lines may have run together, so every field is tried.
-  named = line.utf8_lossy().split(',').filter_map(field => parse_path(field, updated: ""))
+  named = line.utf8_lossy().split(',').filter_map(field => parse_path(field))
   :damaged(named, date_of_damaged(line, has_ending))
 }
 
@@ -78,7 +78,7 @@ fn up_to_each_nc(text: Str) -> List<Text> {
 fn date_of_damaged(line: [u8], has_ending: Bool) -> Moment? {
   if not has_ending { return none }
   [path, date, _, _, _, _, _, _] = line.split(',').list() else return none
-  if parse_path(try path.utf8(), updated: "") is none { return none }
+  if parse_path(try path.utf8()) is none { return none }
   parse_time(try date.utf8())
 }
 
@@ -86,7 +86,7 @@ fn date_of_damaged(line: [u8], has_ending: Bool) -> Moment? {
 pub fn parse_line(line: Str) -> Listing? {
   [path, date, north, east, _, _, _, updated] = line.split(',').list() else return none
   if not updated.is_empty() and parse_time(updated) is none { return none }
-  entry = try parse_path(path, updated)
+  entry = Entry { ..try parse_path(path), updated }
   if date.is_empty() or north.is_empty() or east.is_empty() { return Listing { entry, fix: none } }
   (moment, latitude, longitude) = (try parse_time(date), try north.to_float(), try east.to_float())
   if is_fill(latitude, limit: 90) or is_fill(longitude, limit: 360) {
@@ -103,9 +103,11 @@ fn is_fill(degrees: F64, limit: F64) -> Bool {
   size > limit and [99.0, 999.0, 9999.0, 99_999.0].has(size)
 }
 
-// Reads a path such as aoml/5904321/profiles/R5904321_012D.nc, whose last D is for descending.
-fn parse_path(path: Str, updated: Str) -> Entry? {
-  (folder, some(name)) = path.cut_last('/') else return none
+// What a file's name says.
+pub data FileName { id: ProfileId, edition: Edition, ending: Text }
+
+// Reads a name such as R5904321_012D.nc, whose last D is for descending.
+pub fn parse_name(name: Str) -> FileName? {
   edition = try Edition.all.first_where(edition => name.starts_with(edition.letter))
   ending = name.trim_prefix(edition.letter)
   (probe, some(cycle)) = (try ending.strip_suffix(".nc")).cut('_') else return none
@@ -115,28 +117,14 @@ fn parse_path(path: Str, updated: Str) -> Entry? {
     is_descending: cycle.ends_with("D"),
   }
 
-  Entry { id, edition, folder, ending, updated }
+  FileName { id, edition, ending }
 }
 
-// Returns a profile's file name without any folders, or none if no profile could have that name.
-pub fn parse_name(path: Str) -> Text? {
-  entry = try parse_path("/{path}", updated: "")
-
-  // In a list of paths, all but the last name would pass for folders.
-  if up_to_each_nc(entry.folder).any(ends_with_name) { return none }
-
-  // With the usual separators, a list can be told even if those names are misspelled.
-  if entry.folder.split_in(list_separators).any(part => part.ends_with(".nc")) { return none }
-  entry.name()
-}
-
-const list_separators = ascii_set(",; \t\r\n")
-
-// Whether text ends with a profile's file name, whatever comes just before that.
-fn ends_with_name(text: Str) -> Bool {
-  stem = text.trim_suffix("D.nc")  // That D is for descending, and starts no name.
-  start = stem.bytes.find_last_where(byte => byte is 'R' | 'D') else return false
-  parse_path("/{text[start..]}", updated: "") is not none
+// Reads a path such as aoml/5904321/profiles/R5904321_012.nc.
+fn parse_path(path: Str) -> Entry? {
+  (folder, some(name)) = path.cut_last('/') else return none
+  FileName { id, edition, ending } = try parse_name(name)
+  Entry { id, edition, folder, ending }
 }
 
 fn parse_time(digits: Str) -> Moment? {

@@ -12,7 +12,7 @@ test "a line gives a file's profile, edition, time and place" {
 }
 
 test "a D at the end of a name means descending, and not reviewed" {
-  entry = parse_path("bodc/7/profiles/R7_1024D.nc", "") else panic("that's a path")
+  entry = parse_path("bodc/7/profiles/R7_1024D.nc") else panic("that's a path")
   expect entry.id == ProfileId { probe: 7, cycle: 1024, is_descending: true }
   expect entry.edition == :preliminary
 }
@@ -29,7 +29,7 @@ test "a damaged line isn't taken for one with no position" {
 
 test "a name has to be a profile's" {
   name = each("BD7_001.nc", "D7_001.txt", "D7.nc", "D7_001DD.nc", "D-7_001.nc", "D7_99999999999.nc")
-  expect parse_path("bodc/7/profiles/{name}", "") is none
+  expect parse_path("bodc/7/profiles/{name}") is none
 }
 
 test "whatever happens after its path, a line names its file" (changes: List<(u8, u8)>, cut: u8) {
@@ -102,37 +102,6 @@ test "a damaged line has no date without eight fields, a path, a time and a line
     concat([line.replace("19970729200300", "19970230200300")]),
   )
   expect read_line(worse) is :damaged(_, none)
-}
-
-test "a name is read as it's spelled, without its folders" {
-  folders = each("", "/", "aoml/7/profiles/", "my floats/", "https://www.ncei.example/dac/")
-  name = each("R7_002.nc", "R7_2.nc", "D7_002D.nc")
-  expect parse_name("{folders}{name}") == name
-}
-
-test "a list isn't a name, with or without folders" {
-  folders = each("", "aoml/7/profiles/")
-  separator = each(",", ", ", ";", " ", "\n")
-  expect parse_name("{folders}R7_001.nc{separator}{folders}R7_002.nc") is none
-}
-
-expect parse_name(each("", "r7_001.nc", "BR7_001.nc", "R7_001.nc ", "R7_001.nc/")) is none
-
-data FileName { edition: Edition, probe: u32, cycle: u32, is_descending: Bool }
-
-fn FileName.text(self) -> Text {
-  "{@edition.letter}{@probe}_{@cycle}{if @is_descending { "D" } else { "" }}.nc"
-}
-
-test "two names are never taken for one, whatever is before and between them" (
-  before: Text,
-  first: FileName,
-  between: Text,
-  second: FileName,
-) {
-  folders = each("", "/", "aoml/7/profiles/", "https://www.ncei.example/R2_D2.ncdf/dac/")
-  expect parse_name("{folders}{second.text()}") == second.text()
-  expect parse_name("{before}{first.text()}{between}{folders}{second.text()}") is none
 }
 
 test "a position is unknown if its whole degrees are impossible nines, or either half is blank" {

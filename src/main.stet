@@ -7,7 +7,7 @@ import settings
 import system
 import ./archive { Archive }
 import ./compare { Gap, LevelCount, Matching, Method, Step }
-import ./index
+import ./exclusion
 import ./place { Fix, Region, Separation }
 import ./report
 import ./series { Pressure }
@@ -66,7 +66,7 @@ fn read_stations(file: cli.File) -> List<Station> {
 
 fn read_excluded(given: [Text]) -> Set<Text> {
   Set.of(given.map(path => {
-    index.parse_name(path) else fail bad_input(
+    exclusion.name_in(path) else fail bad_input(
       "--exclude takes one profile's file name, such as R5900001_002.nc, and not \"{path}\""
     )
   }))
@@ -120,7 +120,7 @@ fn run(options: Options) {
   // The names that are excluded are just those that were given.
   claim before survey.run(source, _, _) {
     every name: Text {
-      source.excluded.has(name) == any path in options.exclude { index.parse_name(path) == name }
+      source.excluded.has(name) == any path in options.exclude { exclusion.name_in(path) == name }
     }
   }
 
