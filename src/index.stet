@@ -42,21 +42,22 @@ pub fn read_line(line: [u8], has_ending: Bool = true) -> Line {
     not line.has(0) and line.cut(',').0.count(byte => byte == '/') <= 3
   }
 
-  if is_garbled(line) {
-    // A path may be followed by zeros or by another path, in place of its comma.
-    named = up_to_each_nc(line.utf8_lossy()).filter_map(path => parse_path(path))
-    return :damaged(named, none)
-  }
+  fields = fields_of(line) else return :damaged(files_named_in(line), none)
+  if listing_of(fields, has_ending) is some(listing) { return :whole(listing) }
 
-  // A line that's cut off after its last comma would pass for one whose date_update is blank.
-  is_cut_off = not has_ending and line.ends_with(",")
-  if not is_cut_off and line.utf8() is some(text) and parse_line(text) is some(listing) {
-    return :whole(listing)
-  }
+  // A line that was cut off may hide profiles of any date, so it has none.
+  :damaged(files_named_in(line), if has_ending { parse_time(fields.date) } else { none })
+}
 
-  // Two lines may have run together, so every field is tried.
-  named = line.utf8_lossy().split(',').filter_map(field => parse_path(field))
-  :damaged(named, date_of_damaged(line, has_ending))
+// A line that has the shape of one listing, though anything after its path may be damaged.
+data Fields { file: Entry, date: [u8], north: [u8], east: [u8], updated: [u8], is_utf8: Bool }
+
+// Returns none if the line may be what's left of several, or its path can't be read.
+fn fields_of(line: [u8]) -> Fields? {
+  if is_garbled(line) { return none }
+  [path, date, north, east, _, _, _, updated] = line.split(',').list() else return none
+  file = try parse_path(try path.utf8())
+  Fields { file, date, north, east, updated, is_utf8: line.utf8() is not none }
 }
 
 // An Argo path is a data centre, a probe and "profiles", and then the file's name.
@@ -68,25 +69,24 @@ fn is_garbled(line: [u8]) -> Bool {
   line.has(0) or line.cut(',').0.count(byte => byte == '/') > max_folders
 }
 
-// Cuts text after each ".nc", and drops what follows the last.
-fn up_to_each_nc(text: Str) -> List<Text> {
-  pieces = text.split_text(".nc")
-  pieces[..pieces.size - 1].map(piece => "{piece}.nc")
+// Returns the files whose paths can be read anywhere in a damaged line, since two may have run
+// together. A path has to end its field, unless the line is garbled, when zeros or another path may
+// have taken its comma's place.
+fn files_named_in(line: [u8]) -> List<Entry> {
+  text = line.utf8_lossy() + ","
+  pieces = text.split_text(if is_garbled(line) { ".nc" } else { ".nc," })
+  pieces[..pieces.size - 1].filter_map(piece => parse_path("{piece}.nc"))
 }
 
-// A line that was cut off, or ran into another, may hide profiles of any date, so it has none.
-fn date_of_damaged(line: [u8], has_ending: Bool) -> Moment? {
-  if not has_ending { return none }
-  [path, date, _, _, _, _, _, _] = line.split(',').list() else return none
-  if parse_path(try path.utf8()) is none { return none }
-  parse_time(try date.utf8())
-}
+// Returns none if a field is damaged.
+fn listing_of(fields: Fields, has_ending: Bool) -> Listing? {
+  Fields { file, date, north, east, updated, is_utf8 } = fields
 
-// Returns none if the line's fields aren't those of a listing.
-pub fn parse_line(line: Str) -> Listing? {
-  [path, date, north, east, _, _, _, updated] = line.split(',').list() else return none
-  if not updated.is_empty() and parse_time(updated) is none { return none }
-  entry = Entry { ..try parse_path(path), updated }
+  // A line that's cut off after its last comma would pass for one whose date_update is blank.
+  is_update_sound = if updated.is_empty() { has_ending } else { parse_time(updated) is not none }
+  if not (is_utf8 and is_update_sound) { return none }
+
+  entry = Entry { ..file, updated: try updated.utf8() }
   if date.is_empty() or north.is_empty() or east.is_empty() { return Listing { entry, fix: none } }
   (moment, latitude, longitude) = (try parse_time(date), try north.to_float(), try east.to_float())
   if is_fill(latitude, limit: 90) or is_fill(longitude, limit: 360) {
@@ -127,7 +127,7 @@ fn parse_path(path: Str) -> Entry? {
   Entry { id, edition, folder, ending }
 }
 
-fn parse_time(digits: Str) -> Moment? {
+fn parse_time(digits: [u8]) -> Moment? {
   if digits.size != 14 { return none }
   number = try Int.of(try digits.to_u64())
   (day, clock) = (number / 1_000_000, number % 1_000_000)

@@ -1,8 +1,12 @@
 const file = "aoml/13857/profiles/D13857_001.nc"
 const rest = "A,845,AO,20181011180520"
 
+fn listing_in(line: Str) -> Listing? {
+  if read_line(line) is :whole(listing) { listing } else { none }
+}
+
 test "a line gives a file's profile, edition, time and place" {
-  listing = parse_line("{file},19970729200300,0.267,-16.032,{rest}") else panic("that's a line")
+  listing = listing_in("{file},19970729200300,0.267,-16.032,{rest}") else panic("that's a line")
   expect listing.entry.id == ProfileId { probe: 13_857, cycle: 1 }
   expect listing.entry.edition == :reviewed
   expect listing.entry.path() == file
@@ -19,12 +23,12 @@ test "a D at the end of a name means descending, and not reviewed" {
 
 test "a file with no time or position is still listed" {
   fix = each(",1,2", "19970729200300,,", "19970729200300,-99.999,-999.999")
-  expect parse_line("{file},{fix},{rest}") is some(Listing { fix: none, .. })
+  expect listing_in("{file},{fix},{rest}") is some(Listing { fix: none, .. })
 }
 
 test "a damaged line isn't taken for one with no position" {
   fix = each("19970230200300,1,2", "1997,1,2", "19970729200300,north,2", "19970729200300,1")
-  expect parse_line("{file},{fix},{rest}") is none
+  expect listing_in("{file},{fix},{rest}") is none
 }
 
 test "a name has to be a profile's" {
@@ -52,7 +56,7 @@ test "a line whose path is damaged names no file" {
 
 test "a line whose date_update can't be read is damaged" {
   updated = each("x", "2018", "20181311180520")
-  expect parse_line("{file},19970729200300,0.267,-16.032,A,845,AO,{updated}") is none
+  expect listing_in("{file},19970729200300,0.267,-16.032,A,845,AO,{updated}") is none
 }
 
 test "a position that's written out is a place, or a fill value, or else damage" {
@@ -62,7 +66,7 @@ test "a position that's written out is a place, or a fill value, or else damage"
   ]
   (north, east) = (each(fills + others), each(fills + others))
   numbers = [north, east].map(text => text.to_float() else panic("that's a number"))
-  listing = parse_line("{file},19970729200300,{north},{east},{rest}")
+  listing = listing_in("{file},19970729200300,{north},{east},{rest}")
 
   // A longitude of -99 is a real one, off Mexico.
   if fills.has(north) or fills[2..].has(east) {
@@ -106,5 +110,5 @@ test "a damaged line has no date without eight fields, a path, a time and a line
 
 test "a position is unknown if its whole degrees are impossible nines, or either half is blank" {
   position = each("-99.3,2", "99.123,2", "1,999.5", "9999.1,2", "1,-99999.9", ",x#!", "x#!,")
-  expect parse_line("{file},19970729200300,{position},{rest}") is some(Listing { fix: none, .. })
+  expect listing_in("{file},19970729200300,{position},{rest}") is some(Listing { fix: none, .. })
 }

@@ -4,6 +4,7 @@ import server/scenarios {
 }
 import ./argo_samples
 import ./index
+import ./index_samples
 import ./netcdf_writer
 
 shared type FakeArchive {
@@ -634,7 +635,7 @@ test "a name that no profile's file could have is refused before the archive is 
 // Lists a dive near station A, with the same readings at every depth.
 fn publish_even(path: Str, mode: Str, temperature: F64, salinity: F64) {
   line = "{path},20240301000000,-30,-179.9,P,846,AO,20240601000000"
-  entry = index.parse_line(line)?.entry else panic("that's a line")
+  entry = index_samples.entry_at(path)
   var dive = argo_samples.dive(entry.id.probe, entry.id.cycle, mode)
   if entry.id.is_descending { dive["DIRECTION"] = :chars("D") }
   Peers.files[entry.name()] = netcdf_writer.encode(even_near_a(dive, temperature, salinity))
