@@ -1,6 +1,6 @@
 // Pairs a probe's dive with one of the ship's stations, or says why none will do.
 import ./argo { Dive }
-import ./compare { Comparison, Match, Method, Profile, Quantity }
+import ./compare { Comparison, Match, Matching, Method, Offset, Profile, Quantity }
 import ./place { Fix, Separation }
 import ./series { Pressure }
 import ./stations { Station }
@@ -45,6 +45,18 @@ fn compare_with(dive: Dive, station: Station, separation: Separation, method: Me
     temperature: compare.compare(station.profile.temperature, dive.profile.temperature, method),
     salinity: compare_salinity(station.profile, dive.profile, method),
   }
+}
+
+// The nearest station that's a first choice wins, or else the nearest that's a last resort.
+type Preference = first_choice | last_resort | unusable
+
+// Ranks a station by the offsets that it gives. Matching by theta is for judging salinity, so there
+// a station that gives only temperature's is a last resort.
+table preference(matching: Matching, salinity: Offset?, temperature: Offset?) -> Preference {
+  _         | some(_) | _       => :first_choice
+  :pressure | none    | some(_) => :first_choice
+  :theta(_) | none    | some(_) => :last_resort
+  _         | none    | none    => :unusable
 }
 
 // A station, by its position in the ship's file, and how far it is from a dive.
@@ -216,10 +228,11 @@ pub fn pair(dive: Dive, stations: [Station], reach: Separation, method: Method) 
       most_levels = max(most_levels, pairing.of(quantity).matches.size)
     }
 
-    if pairing.salinity.offset is not none { return pairing }
-    if pairing.temperature.offset is none { continue }
-    if method.matching is :pressure { return pairing }
-    if last_resort is none { last_resort = pairing }
+    match preference(method.matching, pairing.salinity.offset, pairing.temperature.offset) {
+      :first_choice => return pairing
+      :last_resort => if last_resort is none { last_resort = pairing }
+      :unusable => {}
+    }
   }
 
   last_resort else fail Mismatch.too_few_levels(most_levels)
