@@ -1,4 +1,5 @@
-// Compares a probe's profile with the ship's, at common depths in deep water.
+// Compares a probe's profile with the ship's, at common depths in deep water. Water is matched by
+// pressure here, and by potential temperature in theta.stet.
 import ./series { Amount, Decibars, Pressure, Series, Value }
 
 // `lowest` and `highest` are the limits of what seawater can be, by Argo's range test and the
@@ -77,7 +78,7 @@ pub fn Match.offset(self) -> Offset {
 }
 
 // Returns both values at each common level that has both, from the top down.
-pub fn matches(ship: Series, probe: Series, method: Method) -> List<Match> {
+pub fn matches_by_pressure(ship: Series, probe: Series, method: Method) -> List<Match> {
   claim every found in result {
     method.is_level(found.level)
       and found.ship_pressure == found.level
@@ -157,10 +158,9 @@ pub fn Comparison.shift(self) -> Int? {
   typical(shifts).map(shift => shift.to_int(:half_even))
 }
 
-// Compares at matching pressures.
-pub fn compare(ship: Series, probe: Series, method: Method) -> Comparison {
-  claim result.matches == matches(ship, probe, method)
+pub fn by_pressure(ship: Series, probe: Series, method: Method) -> Comparison {
+  claim result.matches == matches_by_pressure(ship, probe, method)
   claim result == Comparison.of(result.matches, method.min_levels)
 
-  Comparison.of(matches(ship, probe, method), method.min_levels)
+  Comparison.of(matches_by_pressure(ship, probe, method), method.min_levels)
 }

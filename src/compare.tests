@@ -9,7 +9,7 @@ fn series_of(readings: [(Pressure, Value)]) -> Series {
 test "profiles are compared at common levels, whatever depths each was measured at" {
   ship = series_of([(1000, 5), (1100, 4), (1200, 3)])
   probe = series_of([(990, 5.35), (1080, 4.45), (1170, 3.55)])
-  expect compare(ship, probe, method) == Comparison {
+  expect by_pressure(ship, probe, method) == Comparison {
     matches: [
       Match { level: 1000, ship_pressure: 1000, ship: 5, probe: 5.25 },
       Match { level: 1050, ship_pressure: 1050, ship: 4.5, probe: 4.75 },
@@ -23,14 +23,14 @@ test "profiles are compared at common levels, whatever depths each was measured 
 test "shallow water doesn't count" {
   ship = series_of([(850, 9), (900, 9), (950, 9), (1000, 4), (1100, 4)])
   probe = series_of([(850, 20), (900, 20), (950, 20), (1000, 3.9), (1100, 3.9)])
-  expect compare(ship, probe, method).matches.map(found => found.level) == [1000, 1050, 1100]
-  expect compare(ship, probe, method).offset == -0.1
+  expect by_pressure(ship, probe, method).matches.map(found => found.level) == [1000, 1050, 1100]
+  expect by_pressure(ship, probe, method).offset == -0.1
 }
 
 test "a gap in either profile leaves out its levels, and too few give no offset" {
   whole = series_of([(1000, 4), (1100, 4), (1200, 4)])
   gapped = series_of([(1000, 4), (1200, 4)])
-  for comparison in [compare(whole, gapped, method), compare(gapped, whole, method)] {
+  for comparison in [by_pressure(whole, gapped, method), by_pressure(gapped, whole, method)] {
     expect comparison.matches.map(found => found.level) == [1000, 1200]
     expect comparison.offset is none
   }

@@ -30,7 +30,7 @@ pub type Mismatch =
 
 fn compare_salinity(ship: Profile, probe: Profile, method: Method) -> Comparison {
   match method.matching {
-    :pressure => compare.compare(ship.salinity, probe.salinity, method)
+    :pressure => compare.by_pressure(ship.salinity, probe.salinity, method)
     :theta(max_shift) => {
       Comparison.of(theta.matches(ship, probe, method, max_shift), method.min_levels)
     }
@@ -42,7 +42,7 @@ fn compare_with(dive: Dive, station: Station, separation: Separation, method: Me
     station: station.name,
     separation,
     is_adjusted: dive.is_adjusted,
-    temperature: compare.compare(station.profile.temperature, dive.profile.temperature, method),
+    temperature: compare.by_pressure(station.profile.temperature, dive.profile.temperature, method),
     salinity: compare_salinity(station.profile, dive.profile, method),
   }
 }
@@ -97,7 +97,7 @@ fn nearest_first(stations: [Station], fix: Fix, reach: Separation) -> List<Candi
 
 spec fn salinity_matches(ship: Profile, probe: Profile, method: Method) -> List<Match> {
   match method.matching {
-    :pressure => compare.matches(ship.salinity, probe.salinity, method)
+    :pressure => compare.matches_by_pressure(ship.salinity, probe.salinity, method)
     :theta(max_shift) => theta.matches(ship, probe, method, max_shift)
   }
 }
@@ -106,7 +106,7 @@ spec fn salinity_matches(ship: Profile, probe: Profile, method: Method) -> List<
 spec fn shared_levels(dive: Dive, station: Station, method: Method) -> Int {
   (ship, probe) = (station.profile, dive.profile)
   max(
-    compare.matches(ship.temperature, probe.temperature, method).size,
+    compare.matches_by_pressure(ship.temperature, probe.temperature, method).size,
     salinity_matches(ship, probe, method).size,
   )
 }
@@ -156,7 +156,7 @@ spec fn Pairing.is_of(self, dive: Dive, station: Station, method: Method) -> Boo
     and dive.fix is some(fix)
     and identical(@separation, place.separation(station.fix, fix))
     and @is_adjusted == dive.is_adjusted
-    and @temperature == compare.compare(ship.temperature, probe.temperature, method)
+    and @temperature == compare.by_pressure(ship.temperature, probe.temperature, method)
     and @salinity == Comparison.of(salinity_matches(ship, probe, method), method.min_levels)
 }
 
