@@ -1,6 +1,6 @@
 // Writes a survey as text: each probe's offset, then the pairings, then what was rejected.
 import unicode
-import ./compare { Matching, Offset, Quantity }
+import ./compare { Matching, Quantity }
 import ./series { Amount, Decibars }
 import ./survey { Cruise, Reason, Rejection, Survey }
 
@@ -62,57 +62,64 @@ pub fn shortfall(results: Survey) -> Text? {
   if parts.is_empty() { none } else { parts.join(", and ") }
 }
 
+// Each cell carries its column's heading, so that a column is added or left out in one place.
+data Cell { heading: Text, text: Text, alignment: unicode.Align }
+
+fn words(heading: Str, take text: Text) -> Cell { Cell { heading, text, alignment: :left } }
+fn number(heading: Str, take text: Text) -> Cell { Cell { heading, text, alignment: :right } }
+
 fn offsets_table(results: Survey, matching: Matching) -> Text {
   proved require results.has_each_profile_once()
 
   rows = results.probes().map(probe => {
-    var row: List<Text> = ["{probe}"]
+    var row: List<Cell> = [words("probe", "{probe}")]
     for quantity in Quantity.all {
       typical = results.typical(probe, quantity)
-      row += [signed(typical.offset), "{typical.profiles}"]
+      row.push(number(quantity.name, signed(typical.offset)))
+      row.push(number("profiles", "{typical.profiles}"))
     }
 
-    if matching is :theta(_) { row.push(unsigned(results.range(probe, :salinity))) }
+    if matching is :theta(_) {
+      row.push(number("range", unsigned(results.range(probe, :salinity))))
+    }
+
     row
   })
 
-  var headings: List<Text> = ["probe", "temperature", "profiles", "salinity", "profiles"]
-  if matching is :theta(_) { headings.push("range") }
-  section("Typical offsets, probe minus ship (°C, and practical salinity)", headings, 1, rows)
+  section_of_cells("Typical offsets, probe minus ship (°C, and practical salinity)", rows)
 }
 
 fn pairings_table(results: Survey, matching: Matching) -> Text {
   rows = results.outcomes.sorted_by(outcome => outcome.entry.id).filter_map(outcome => {
     :paired(paired) = outcome.verdict else return none
-    var row: List<Text> = [
-      outcome.entry.path(),
-      outcome.entry.edition.name,
-      if paired.is_adjusted { "adjusted" } else { "raw" },
-      paired.station,
-      paired.separation.km.to_fixed(1),
-      days(paired.separation.time).to_fixed(1),
+    var row: List<Cell> = [
+      words("file", outcome.entry.path()),
+      words("edition", outcome.entry.edition.name),
+      words("values", if paired.is_adjusted { "adjusted" } else { "raw" }),
+      words("station", paired.station),
+      number("km", paired.separation.km.to_fixed(1)),
+      number("days", days(paired.separation.time).to_fixed(1)),
     ]
     for quantity in Quantity.all {
-      row += [signed(paired.of(quantity).offset), "{paired.of(quantity).matches.size}"]
+      row.push(number(quantity.name, signed(paired.of(quantity).offset)))
+      row.push(number("levels", "{paired.of(quantity).matches.size}"))
     }
 
     if matching is :theta(_) {
-      row += [unsigned(paired.salinity.spread()), signed_whole(paired.salinity.shift())]
+      row.push(number("spread", unsigned(paired.salinity.spread())))
+      row.push(number("shift", signed(paired.salinity.shift())))
     }
 
     row
   })
 
-  headings: List<Text> = ["file", "edition", "values", "station", "km", "days"]
-  var by_quantity: List<Text> = ["temperature", "levels", "salinity", "levels"]
-  if matching is :theta(_) { by_quantity += ["spread", "shift"] }
-  section("Pairings", headings + by_quantity, 4, rows)
+  section_of_cells("Pairings", rows)
 }
 
 fn rejections_table(results: Survey, cruise: Cruise) -> Text {
   // The index may list a file more than once.
   rows = Set.of(rejection_rows(results.rejections(), cruise)).keys()
-  section("Rejected", ["file", "reason"], 2, rows)
+  section("Rejected", ["file", "reason"], [:left, :left], rows)
 }
 
 fn rejection_rows(rejections: [Rejection], cruise: Cruise) -> List<List<Text>> {
@@ -149,22 +156,24 @@ fn explain(reason: Reason, cruise: Cruise) -> Text {
   }
 }
 
-// The first `word_columns` are aligned left, and the numbers after them are aligned right.
-fn section(title: Str, headings: [Text], word_columns: Size, rows: [List<Text>]) -> Text {
+fn section_of_cells(title: Str, rows: [List<Cell>]) -> Text {
+  columns = rows.first() else []
+  section(
+    title,
+    columns.map(cell => cell.heading),
+    columns.map(cell => cell.alignment),
+    rows.map(row => row.map(cell => cell.text)),
+  )
+}
+
+fn section(title: Str, headings: [Text], alignments: [unicode.Align], rows: [List<Text>]) -> Text {
   if rows.is_empty() { return "{title}\nnone\n" }
-  alignments: List<unicode.Align> =
-    List.filled_by(headings.size, at => if at < word_columns { :left } else { :right })
   "{title}\n{unicode.format_table([copy headings] + rows, alignments)}"
 }
 
-fn signed(offset: Offset?) -> Text {
-  amount = offset else return "-"
+fn signed<N: Number>(difference: N?) -> Text {
+  amount = difference else return "-"
   if amount > 0 { "+{amount}" } else { "{amount}" }
-}
-
-fn signed_whole(shift: Int?) -> Text {
-  number = shift else return "-"
-  if number > 0 { "+{number}" } else { "{number}" }
 }
 
 fn unsigned(distance: Amount?) -> Text {

@@ -1,4 +1,4 @@
-import ./compare { Comparison, Match, Method }
+import ./compare { Comparison, Match, Method, Offset }
 import ./index_samples { entry }
 import ./pairing { Pairing }
 import ./place { Separation }
