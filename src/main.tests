@@ -1,109 +1,33 @@
 // These tests run the real main against a fake archive, on a simulated network.
 import server/scenarios {
-  CommandResult, FakeResponse, PeerRequest, Peers, peer_address, run_command, set_peer, write_file,
+  CommandResult, FakeResponse, Peers, peer_address, run_command, set_peer, write_file,
 }
-import ./argo_samples
 import ./index
-import ./index_samples
 import ./netcdf_writer
-
-shared type FakeArchive {
-  lines: List<Text> = [],
-  last_ending: Text = "\n",
-  index_answer: FakeResponse? = none,
-  files: Map<Text, List<u8>> = Map(),
-  redirects: Map<Text, Text> = Map(),
-  moved_to: Text? = none,  // where everything in dac/ redirects to
-  calls: Int = 0,
-  asked_for: Set<Text> = Set(),
+import ./scenes/command { bad_archive, expect_refusal, floats, warnings }
+import ./scenes/cruises {
+  cast, damaged_line, date_line_report, even, fouled_dive, fouled_name, fouled_path, layers,
+  line_near_a, passed_over_line_5, preliminary_name, report_without_fouled, review_name, salty_dive,
+  ship_file, water_at_a, with_date_line, with_fouled_file, with_one_profile, with_station_a,
 }
-
-FakeArchive is Peers {
-  fn respond(edit self, request: PeerRequest) -> FakeResponse {
-    @calls += 1
-    match request.route {
-      ["GET", "ar_index_global_prof.txt"] => @index_answer
-        else FakeResponse { body: "# Title\n{index.header}\n{@lines.join("\n")}{@last_ending}" }
-      [_, "dac", .., name] if @moved_to is some(folder) => {
-        FakeResponse { status: 301, headers: [("Location", "{folder}/{name}")] }
-      }
-      ["GET" | "HEAD", .., name] => {
-        @asked_for.add(name)
-        if @redirects.get(name) is some(other) {
-          return FakeResponse { status: 302, headers: [("Location", other)] }
-        }
-
-        // A preliminary edition is never even fetched once there's a review.
-        expect not (name.starts_with("R") and @files.has(name.replace("R", "D")))
-        FakeResponse { binary_body: @files.get(name) else return FakeResponse { status: 404 } }
-      }
-      else => FakeResponse { status: 404 }
-    }
-  }
-}
-
-fn FakeArchive.publish(edit self, letter: Str, probe: u32, cycle: u32, longitude: F64) {
-  name = "{letter}{probe}_{cycle}.nc"
-  var dive = argo_samples.dive(probe, cycle, letter)
-  dive["LONGITUDE"] = :doubles([longitude])
-  @files[name] = netcdf_writer.encode(dive)
-  @lines.push("aoml/{name},20240305120000,-30,{longitude},P,846,AO,20240306000000")
-}
-
-fn date_line_archive() -> FakeArchive {
-  var fake = FakeArchive {}
-  fake.publish("R", 7, 1, 179.8)
-  fake.publish("D", 7, 1, 179.8)
-  fake.publish("R", 8, 1, -179.7)
-  fake.publish("D", 9, 1, 0)
-  fake
-}
+import ./scenes/fake_archive { Dive, FakeArchive, Reading }
 
 with scenarios
-with Peers = date_line_archive()
+with Peers = FakeArchive {}
 
-const ship = """
-  station,time,latitude,longitude,pressure,temperature,salinity
-  west,2024-03-05,-30,179.9,1000,5,34.3
-  west,2024-03-05,-30,179.9,1100,4,34.4
-  east,2024-03-07,-30,-179.9,1000,5,34.3
-  east,2024-03-07,-30,-179.9,1100,4,34.4
-  """
-
-fn with_tool(scene: fn()) {
-  scenarios.run(main, autostart: false, files: [("ship.csv", ship)], scene)
+// Runs a scene on a machine that has the program, and this as its ship.csv. The archive is empty.
+pub fn with_ship(text: Str, scene: fn()) {
+  scenarios.run(main, autostart: false, files: [("ship.csv", text)], scene)
 }
-
-fn floats(options: Str = "") -> CommandResult {
-  run_command("ship.csv --archive {peer_address("argo")} {options}")
-}
-
-const whole_report = """
-  Found 2 profiles within 100 km and 10 days of 2 stations, and paired 2.
-  Compared every 10 dbar from 1000 dbar down, across gaps of at most 100 dbar.
-
-  Typical offsets, probe minus ship (°C, and practical salinity)
-  probe  temperature  profiles  salinity  profiles
-  7           0.0000         1   +0.0100         1
-  8          +0.0100         1   +0.0590         1
-
-  Pairings
-  file          edition      values    station    km  days  temperature  levels  salinity  levels
-  aoml/D7_1.nc  reviewed     adjusted  west      9.6   0.5       0.0000      11   +0.0100      11
-  aoml/R8_1.nc  preliminary  raw       east     19.3   1.5      +0.0100      10   +0.0590      10
-
-  Rejected
-  file          reason
-  aoml/R7_1.nc  replaced by its reviewed edition
-
-  """
 
 test "a cruise across the date line meets each profile once" {
-  with_tool(() => { expect floats() == CommandResult { stdout: whole_report } })
+  with_date_line(() => {
+    expect floats() == CommandResult { stdout: date_line_report }
+  })
 }
 
 test "each option changes what's found or paired" {
-  with_tool(() => {
+  with_date_line(() => {
     expect floats("--km 15").stdout.starts_with("Found 1 profile within 15 km")
     expect floats("--days 0.49").stdout.starts_with("Found 0 profiles within 100 km and 0.49 days")
     expect floats("--days 0.5").stdout.starts_with("Found 2 profiles")
@@ -115,7 +39,7 @@ test "each option changes what's found or paired" {
 }
 
 test "a missing file gives a report that says it's incomplete" {
-  with_tool(() => {
+  with_date_line(() => {
     _ = Peers.files.swap_remove("D7_1.nc")
     outcome = floats()
     expect outcome.exit_code == 1
@@ -126,7 +50,7 @@ test "a missing file gives a report that says it's incomplete" {
 }
 
 test "a preliminary edition doesn't count if its review is on a line that can't be read" {
-  with_tool(() => {
+  with_date_line(() => {
     Peers.lines.push("csiro/D8_1.nc,20241305120000,-30,-179.7,P,846,CS,20240306000000")
     outcome = floats()
     expect outcome.exit_code == 1
@@ -136,7 +60,7 @@ test "a preliminary edition doesn't count if its review is on a line that can't 
 }
 
 test "without the index, there's no report" {
-  with_tool(() => {
+  with_date_line(() => {
     _ = peer_address("argo")
     set_peer("argo", each(:down, :stall, :status(404), :status(503)))
     outcome = floats()
@@ -146,10 +70,10 @@ test "without the index, there's no report" {
 }
 
 test "whatever fails, the report is whole, or says that it isn't, or isn't printed" {
-  with_tool(() => {
+  with_date_line(() => {
     outcome = simulate(() => floats())
     match outcome.exit_code {
-      0 => { expect outcome.stdout == whole_report }
+      0 => { expect outcome.stdout == date_line_report }
       1 => { expect outcome.stdout.contains("\nINCOMPLETE: ") }
       2 => {
         expect outcome.stdout == "" and outcome.stderr.contains("ship.csv")
@@ -161,13 +85,12 @@ test "whatever fails, the report is whole, or says that it isn't, or isn't print
 }
 
 test "bad input is refused" {
-  with_tool(() => {
+  with_date_line(() => {
     for option in ["--km -1", "--km nan", "--days -1", "--step 0", "--min-levels 0"] {
       expect floats(option).exit_code == 2
     }
 
-    expect run_command("ship.csv --archive ftp://argo.example")
-      == CommandResult { exit_code: 2, stderr: "floats: --archive isn't an http or https URL\n" }
+    expect run_command("ship.csv --archive ftp://argo.example") == bad_archive
     write_file("ship.csv", "station,time\n")
     expect floats() == CommandResult {
       exit_code: 2,
@@ -185,17 +108,16 @@ test "a refusal names what's wrong, and prints no report" {
     ("", "{header.replace("temperature", "depth")}\n{row.replace(",4,", ",990,")}\n", "depth"),
     ("", "{header}\nA,,-30,179.9,1000,4,34.5\n", "time"),
   ]
-  with_tool(() => {
+  with_station_a(() => {
     for (options, text, culprit) in cases {
       write_file("ship.csv", text)
-      outcome = run_command("ship.csv {options}")
-      expect (outcome.exit_code, outcome.stdout) == (2, "") and outcome.stderr.contains(culprit)
+      expect_refusal(run_command("ship.csv {options}"), culprit)
     }
   })
 }
 
 test "a preliminary edition isn't called replaced by a review that may not exist" {
-  with_tool(() => {
+  with_date_line(() => {
     Peers.files["D8_1.nc"] = copy "<h1>No such file</h1>".bytes
     outcome = floats()
     expect outcome.exit_code == 1
@@ -207,67 +129,14 @@ test "a preliminary edition isn't called replaced by a review that may not exist
 }
 
 test "a file that the index lists twice is rejected once" {
-  with_tool(() => {
+  with_date_line(() => {
     Peers.lines.push("aoml/R7_1.nc,20240305120000,-30,179.8,P,846,AO,20240307000000")
-    expect floats() == CommandResult { stdout: whole_report }
-  })
-}
-
-const preliminary_name = "R5900001_001.nc"
-const review_name = "D5900001_001.nc"
-
-// A dive near station A that's saltier by 0.02.
-fn dive_near_a(mode: Str) -> List<u8> {
-  netcdf_writer.encode(even_near_a(argo_samples.dive(5_900_001, 1, mode), 4, 34.52))
-}
-
-// Puts a dive across the date line from station A, at the same time, with these at every depth.
-fn even_near_a(
-  take dive: Map<Text, netcdf_writer.Row>,
-  temperature: F64,
-  salinity: F64,
-) -> Map<Text, netcdf_writer.Row> {
-  dive["JULD"] = :doubles([27_088])
-  dive["LONGITUDE"] = :doubles([-179.9])
-  for suffix in ["", "_ADJUSTED"] {
-    dive["PRES{suffix}"] = :floats(List.filled_by(21, at => F64(1000 + 50 * at)))
-    dive["TEMP{suffix}"] = :floats(List.filled(21, temperature))
-    dive["PSAL{suffix}"] = :floats(List.filled(21, salinity))
-    for name in ["PRES", "TEMP", "PSAL"] { dive["{name}{suffix}_QC"] = :chars("1".repeat(21)) }
-  }
-
-  dive
-}
-
-fn line_near_a(name: Str) -> Text {
-  "aoml/{name},20240301000000,-30,-179.9,P,846,AO,20240601000000"
-}
-
-// Writes a ship's file of casts at one place, each of which has a name and a day.
-fn write_casts(casts: [(Str, Str)]) {
-  var text = "station,time,latitude,longitude,pressure,temperature,salinity\n"
-  for (name, day) in casts {
-    for pressure in 1000..=2000 by 20 {
-      text += "{name},{day}T00:00Z,-30,179.9,{pressure},4,34.5\n"
-    }
-  }
-
-  write_file("ship.csv", text)
-}
-
-// The ship has only station A, and the archive only a preliminary profile, on the index's line 4.
-fn with_station_a(scene: fn()) {
-  with_tool(() => {
-    write_casts([("A", "2024-03-01")])
-    Peers.lines = ["", line_near_a(preliminary_name)]
-    Peers.files.clear()
-    Peers.files[preliminary_name] = dive_near_a("R")
-    scene()
+    expect floats() == CommandResult { stdout: date_line_report }
   })
 }
 
 test "a review that redirects to the preliminary file is unavailable" {
-  with_station_a(() => {
+  with_one_profile(() => {
     Peers.redirects[review_name] = preliminary_name
     is_listed = each(true, false)
     if is_listed { Peers.lines.push(line_near_a(review_name)) }
@@ -276,9 +145,9 @@ test "a review that redirects to the preliminary file is unavailable" {
 }
 
 test "a review whose own mode is R or A is unavailable" {
-  with_station_a(() => {
+  with_one_profile(() => {
     (mode, is_listed) = (each("R", "A"), each(true, false))
-    Peers.files[review_name] = dive_near_a(mode)
+    Peers.files[review_name] = Dive { ..salty_dive, mode }.file(review_name)
     if is_listed { Peers.lines.push(line_near_a(review_name)) }
     expect floats() == false_review_result(mode, is_listed)
   })
@@ -312,23 +181,11 @@ fn false_review_result(mode: Str, is_listed: Bool) -> CommandResult {
   CommandResult { exit_code: 1, stdout, stderr }
 }
 
-fn damaged_line(date: Str = "20090301000000") -> Text {
-  "aoml/5900002/profiles/R5900002_001.nc,{date},40.000,1799.00,A,846,AO,20240601000000"
-}
-
-const passed_over_line_5 =
-  "Passed over 1 damaged line of the index, dated outside the search, starting with line 5."
-
 const incomplete_at_line_5 =
   "INCOMPLETE: 1 line of the index couldn't be read, starting with line 5."
 
-// Returns the exit code, and what the summary says after its "Compared every" line.
-fn warnings(outcome: CommandResult) -> (Int, Text) {
-  (outcome.exit_code, outcome.stdout.cut_text("\n\n").0.lines()[2..].join("\n"))
-}
-
 test "a damaged line from another year is told of, and leaves the report complete" {
-  with_station_a(() => {
+  with_one_profile(() => {
     Peers.lines.push(damaged_line())
     stdout = """
       Found 1 profile within 100 km and 10 days of 1 station, and paired 1.
@@ -352,7 +209,7 @@ test "a damaged line from another year is told of, and leaves the report complet
 }
 
 test "a damaged line is passed over only if it's more than --days from the station" {
-  with_station_a(() => {
+  with_one_profile(() => {
     Peers.lines.push(damaged_line(each("20240311000001", "20240219235959")))
     expect warnings(floats()) == (0, passed_over_line_5)
     expect warnings(floats("--days 10.01")) == (1, incomplete_at_line_5)
@@ -362,8 +219,8 @@ test "a damaged line is passed over only if it's more than --days from the stati
 }
 
 test "a damaged line between two stations' windows is passed over" {
-  with_station_a(() => {
-    write_casts([("A", "2024-03-01"), ("B", "2024-06-01")])
+  with_one_profile(() => {
+    write_file("ship.csv", ship_file([cast("A", water_at_a), cast("B", water_at_a, "2024-06-01")]))
     Peers.lines.push(damaged_line("20240415000000"))
     expect warnings(floats()) == (0, passed_over_line_5)
     Peers.lines[2] = damaged_line("20240525000000")
@@ -372,7 +229,7 @@ test "a damaged line between two stations' windows is passed over" {
 }
 
 test "lines that ran together or have no line break aren't passed over" {
-  with_station_a(() => {
+  with_one_profile(() => {
     run_together = damaged_line().cut_text("00,1799").0 + damaged_line().replace("1799", "179")
     Peers.lines += [damaged_line(), run_together, damaged_line()]
     Peers.last_ending = each("", "\r")
@@ -382,7 +239,7 @@ test "lines that ran together or have no line break aren't passed over" {
 }
 
 test "a review on a line that's passed over still replaces its preliminary edition" {
-  with_station_a(() => {
+  with_one_profile(() => {
     Peers.lines += [damaged_line(), damaged_line().replace("R5900002", "D5900001")]
     Peers.last_ending = each("\n", "\r\n")
     outcome = floats()
@@ -397,7 +254,7 @@ test "a review on a line that's passed over still replaces its preliminary editi
 }
 
 test "a preliminary profile counts, in an incomplete report, if its review's path can't be read" {
-  with_station_a(() => {
+  with_one_profile(() => {
     Peers.lines.push(line_near_a("D5900001_001.n").replace("aoml", "csiro"))
     outcome = floats()
     expect warnings(outcome) == (1, incomplete_at_line_5)
@@ -420,41 +277,37 @@ test "options that can't match by theta are refused before the archive is called
     ("--match theta", no_temperature, "--match"),
     ("--match theta", never_both, "--match"),
   ]
-  with_tool(() => {
+  with_station_a(() => {
     for (options, text, culprit) in cases {
       write_file("ship.csv", text)
-      outcome = floats(options)
-      expect (outcome.exit_code, outcome.stdout) == (2, "") and outcome.stderr.contains(culprit)
+      expect_refusal(floats(options), culprit)
     }
-
-    expect Peers.calls == 0
   })
 }
 
 test "one station with both quantities at one pressure will do for theta, however shallow" {
-  with_tool(() => {
-    write_file(
-      "ship.csv",
-      """
-        station,time,latitude,longitude,pressure,temperature,salinity
-        A,2024-03-05,-30,179.9,1000,,34.3
-        B,2024-03-05,-30,179.9,5,20,
-        B,2024-03-05,-30,179.9,5,,35
-        """,
-    )
+  ship = """
+    station,time,latitude,longitude,pressure,temperature,salinity
+    A,2024-03-05,-30,179.9,1000,,34.3
+    B,2024-03-05,-30,179.9,5,20,
+    B,2024-03-05,-30,179.9,5,,35
+    """
+  with_ship(ship, () => {
+    Peers.publish("aoml/D7_1.nc", Dive {})
+    Peers.publish("aoml/R8_1.nc", Dive {})
     outcome = floats("--match theta")
     expect outcome.exit_code == 0 and outcome.stdout.contains("and paired 0.")
   })
 }
 
 test "matching by pressure is the default" {
-  with_tool(() => {
-    expect floats("--match pressure") == CommandResult { stdout: whole_report }
+  with_date_line(() => {
+    expect floats("--match pressure") == CommandResult { stdout: date_line_report }
   })
 }
 
 test "the summary tells of theta before any warning" {
-  with_station_a(() => {
+  with_one_profile(() => {
     Peers.lines.push(damaged_line())
     limit = each("0", "40.5", "9999999")
     matched = "Matched salinity by potential temperature, within {limit} dbar."
@@ -463,48 +316,19 @@ test "the summary tells of theta before any warning" {
   })
 }
 
-// A pressure, a temperature and a salinity.
-type Reading = (F64, F64, F64)
+const layered_cast = cast("A", layers(1000, 20), flags: _ => "1,1")
 
-// Made-up water that gets colder and saltier with depth, after it's been lifted by `heave` dbar.
-fn layers(top: Int, step: Int, heave: Int = 0, drift: F64 = 0) -> List<Reading> {
-  List.filled_by((2000 - top) / step + 1, at => {
-    pressure = top + at * step
-    (F64(pressure), 7 - F64(pressure + heave) / 500, 34.2 + F64(pressure + heave) / 5000 + drift)
-  })
-}
+// A sound probe in water that's been lifted, and one that has drifted in water that's sunk.
+const lifted = Dive { readings: layers(1000, 50, heave: 45) }
+const drifted = Dive { readings: layers(1000, 50, heave: -45, drift: 0.02) }
 
-// `flags` gives the temperature's and the salinity's, at a pressure.
-fn cast_rows(name: Str, longitude: F64, readings: [Reading], flags: fn(F64) -> Text) -> Text {
-  readings
-    .map(((p, t, s)) => "{name},2024-03-01T00:00Z,-30,{longitude},{p},{t},{s},{flags(p)}\n")
-    .join("")
-}
+// The ship has these casts, and the archive these dives, as one probe's cycles from 1 on.
+fn with_dives(casts: [Text], dives: [Dive], scene: fn()) {
+  with_ship(ship_file(casts), () => {
+    for at, dive in dives {
+      Peers.publish("aoml/R5900001_{(at + 1).zero_pad(3)}.nc", dive)
+    }
 
-fn write_ship(rows: Str) {
-  columns = "pressure,temperature,salinity,temperature_flag,salinity_flag"
-  write_file("ship.csv", "station,time,latitude,longitude,{columns}\n{rows}")
-}
-
-fn publish_near_a(cycle: u32, readings: [Reading], temperature_flag: Str = "1") {
-  var dive = argo_samples.dive(5_900_001, cycle, "R")
-  dive["JULD"] = :doubles([27_088])
-  dive["LONGITUDE"] = :doubles([-179.9])
-  dive["PRES"] = :floats(readings.map(reading => reading.0))
-  dive["TEMP"] = :floats(readings.map(reading => reading.1))
-  dive["PSAL"] = :floats(readings.map(reading => reading.2))
-  for name in ["PRES_QC", "PSAL_QC"] { dive[name] = :chars("1".repeat(readings.size)) }
-  dive["TEMP_QC"] = :chars(temperature_flag.repeat(readings.size))
-  name = "R5900001_{cycle.zero_pad(3)}.nc"
-  Peers.files[name] = netcdf_writer.encode(dive)
-  Peers.lines.push_unique(line_near_a(name))
-}
-
-// The ship has only station A, and the archive one sound profile, in water that's been lifted.
-fn with_heave(scene: fn()) {
-  with_station_a(() => {
-    write_ship(cast_rows("A", 179.9, layers(1000, 20), _ => "1,1"))
-    publish_near_a(1, layers(1000, 50, heave: 45))
     scene()
   })
 }
@@ -519,7 +343,7 @@ fn first_pairing(options: Str) -> Text {
 }
 
 test "heave looks like a salinity offset by pressure, but not by theta" {
-  with_heave(() => {
+  with_dives([layered_cast], [lifted], () => {
     expect first_pairing("") == "A -0.0900 101 +0.0090 101"
     expect first_pairing("--match theta") == "A -0.0900 101 +0.0004 96 0.0000 -43"
     expect floats("--match theta").stdout
@@ -528,9 +352,7 @@ test "heave looks like a salinity offset by pressure, but not by theta" {
 }
 
 test "by theta, the report has a spread and a shift for each pairing, and a range for a probe" {
-  with_heave(() => {
-    write_ship(cast_rows("A", 179.9, layers(each(1000, 800), 20), _ => "1,1"))
-    publish_near_a(2, layers(1000, 50, heave: -45, drift: 0.02))
+  with_dives([cast("A", layers(each(1000, 800), 20), flags: _ => "1,1")], [lifted, drifted], () => {
     stdout = """
       Found 2 profiles within 100 km and 10 days of 1 station, and paired 2.
       Compared every 10 dbar from 1000 dbar down, across gaps of at most 100 dbar.
@@ -554,60 +376,52 @@ test "by theta, the report has a spread and a shift for each pairing, and a rang
 }
 
 test "a profile whose water has moved too far is paired for temperature alone" {
-  with_heave(() => {
+  with_dives([layered_cast], [lifted], () => {
     expect first_pairing("--match theta --max-shift 40") == "A -0.0900 101 - 0 - -"
   })
 }
 
 test "water that hasn't moved has a shift of 0, with no sign" {
-  with_heave(() => {
-    publish_near_a(1, layers(1000, 20))
+  with_dives([layered_cast], [Dive { readings: layers(1000, 20) }], () => {
     expect first_pairing("--match theta") == "A 0.0000 101 0.0000 101 0.0000 0"
   })
 }
 
 test "the ship's flagged temperatures leave a gap in its θ" {
-  with_heave(() => {
-    (last, expected) = each(
-      (1480.0, "A -0.0900 101 +0.0004 96 0.0000 -43"),
-      (1500.0, "A -0.0900 90 +0.0004 84 0.0000 -43"),
-    )
-    flagged =
-      cast_rows("A", 179.9, layers(1000, 20), p => if 1420 <= p <= last { "4,1" } else { "1,1" })
-    write_ship(flagged)
-    expect first_pairing("--match theta") == expected
-  })
+  (last, expected) = each(
+    (1480.0, "A -0.0900 101 +0.0004 96 0.0000 -43"),
+    (1500.0, "A -0.0900 90 +0.0004 84 0.0000 -43"),
+  )
+  flagged = cast("A", layers(1000, 20), flags: p => if 1420 <= p <= last { "4,1" } else { "1,1" })
+  with_dives([flagged], [lifted], () => { expect first_pairing("--match theta") == expected })
 }
 
 test "a profile whose temperatures are all flagged has no θ" {
-  with_heave(() => {
-    publish_near_a(1, layers(1000, 50, heave: 45), temperature_flag: "4")
+  with_dives([layered_cast], [Dive { ..lifted, temperature_flag: "4" }], () => {
     expect floats("--match theta").stdout
       .contains("it shares at most 0 deep levels with a nearby station, and needs 5")
   })
 }
 
 test "by theta, a further station is chosen for its salinity" {
-  with_heave(() => {
-    readings = layers(1000, 20)
-    write_ship(
-      cast_rows("A", 179.9, readings, _ => "1,4") + cast_rows("B", 179.5, readings, _ => "1,1")
-    )
+  near = cast("A", layers(1000, 20), flags: _ => "1,4")
+  further = cast("B", layers(1000, 20), longitude: 179.5, flags: _ => "1,1")
+  with_dives([near, further], [lifted], () => {
     expect first_pairing("--match theta") == "B -0.0900 101 +0.0004 96 0.0000 -43"
     expect first_pairing("--match pressure") == "A -0.0900 101 - 0"
   })
 }
 
 test "where water gets warmer with depth, each level has the nearest match" {
-  with_heave(() => {
-    write_ship(cast_rows("A", 179.9, [(1000, 3, 34.5), (1100, 2, 34.6), (1200, 3, 34.7)], _ => ","))
-    options = "--match theta --min-levels 1"
-    publish_near_a(1, [(1020, 2.5, 34.6)])
-    expect first_pairing(options) == "A -0.3000 1 +0.0502 1 0.0000 -30"
-    publish_near_a(1, [(1140, 2.5, 34.6)])
-    expect first_pairing(options) == "A +0.1000 1 -0.0501 1 0.0000 -10"
-    publish_near_a(1, [(1020, 2.5, 34.6), (1140, 2.5, 34.6)])
-    expect first_pairing(options) == "A -0.1000 2 0.0000 2 0.0502 -20"
+  cases: [(List<Reading>, Text)] = [
+    ([(1020, 2.5, 34.6)], "A -0.3000 1 +0.0502 1 0.0000 -30"),
+    ([(1140, 2.5, 34.6)], "A +0.1000 1 -0.0501 1 0.0000 -10"),
+    ([(1020, 2.5, 34.6), (1140, 2.5, 34.6)], "A -0.1000 2 0.0000 2 0.0502 -20"),
+  ]
+  (readings, expected) = each(cases)
+  warmer_below = cast("A", [(1000, 3, 34.5), (1100, 2, 34.6), (1200, 3, 34.7)])
+  with_dives([warmer_below], [Dive { readings }], () => {
+    expect first_pairing("--match theta --min-levels 1") == expected
   })
 }
 
@@ -620,61 +434,12 @@ test "a name that no profile's file could have is refused before the archive is 
     "aoml/5900001/profiles/",
   ]
   with_station_a(() => {
-    for slip in slips {
-      outcome = floats("--exclude {slip}")
-      expect (outcome.exit_code, outcome.stdout) == (2, "") and outcome.stderr.contains("--exclude")
-    }
+    for slip in slips { expect_refusal(floats("--exclude {slip}"), "--exclude") }
 
-    expect Peers.calls == 0
     sound = "--exclude R5900001_002D.nc --exclude aoml/5900001/profiles/R5900001_001.nc"
-    expect run_command("ship.csv {sound} --archive argo-mirror")
-      == CommandResult { exit_code: 2, stderr: "floats: --archive isn't an http or https URL\n" }
+    expect run_command("ship.csv {sound} --archive argo-mirror") == bad_archive
   })
 }
-
-// Lists a dive near station A, with the same readings at every depth.
-fn publish_even(path: Str, mode: Str, temperature: F64, salinity: F64) {
-  line = "{path},20240301000000,-30,-179.9,P,846,AO,20240601000000"
-  entry = index_samples.entry_at(path)
-  var dive = argo_samples.dive(entry.id.probe, entry.id.cycle, mode)
-  if entry.id.is_descending { dive["DIRECTION"] = :chars("D") }
-  Peers.files[entry.name()] = netcdf_writer.encode(even_near_a(dive, temperature, salinity))
-  Peers.lines.push_unique(line)
-}
-
-const fouled_name = "R5900001_002.nc"
-const fouled_path = "aoml/5900001/profiles/R5900001_002.nc"
-
-// The ship has only station A, and the archive three profiles, of which one is bad.
-fn with_fouled_file(scene: fn()) {
-  with_station_a(() => {
-    Peers.lines.clear()
-    publish_even("aoml/5900001/profiles/R5900001_001.nc", "R", 4.01, 34.502)
-    publish_even(fouled_path, "R", 4.03, 34.42)
-    publish_even("aoml/5900002/profiles/D5900002_001.nc", "D", 3.99, 34.51)
-    scene()
-  })
-}
-
-const report_without_fouled = """
-  Found 3 profiles within 100 km and 10 days of 1 station, and paired 2.
-  Compared every 10 dbar from 1000 dbar down, across gaps of at most 100 dbar.
-
-  Typical offsets, probe minus ship (°C, and practical salinity)
-  probe    temperature  profiles  salinity  profiles
-  5900001      +0.0100         1   +0.0020         1
-  5900002      -0.0100         1   +0.0100         1
-
-  Pairings
-  file                                   edition      values    station    km  days  temperature  levels  salinity  levels
-  aoml/5900001/profiles/R5900001_001.nc  preliminary  raw       A        19.3   0.0      +0.0100     101   +0.0020     101
-  aoml/5900002/profiles/D5900002_001.nc  reviewed     adjusted  A        19.3   0.0      -0.0100     101   +0.0100     101
-
-  Rejected
-  file                                   reason
-  aoml/5900001/profiles/R5900001_002.nc  left out by --exclude
-
-  """
 
 test "an excluded file is left out, and never asked for, however it's named" {
   with_fouled_file(() => {
@@ -703,7 +468,7 @@ test "a probe whose only file is excluded has no typical offsets" {
 
 test "a damaged file doesn't make the report incomplete once it's excluded" {
   with_fouled_file(() => {
-    Peers.files[fouled_name] = copy dive_near_a("R")[..99]
+    Peers.files[fouled_name] = copy fouled_dive.file(fouled_name)[..99]
     expect warnings(floats()) == (1, "INCOMPLETE: 1 profile couldn't be fetched or read.")
     expect floats("--exclude {fouled_name}") == CommandResult { stdout: report_without_fouled }
   })
@@ -711,8 +476,8 @@ test "a damaged file doesn't make the report incomplete once it's excluded" {
 
 test "a name excludes its copies in every folder, but not the descending profile" {
   with_fouled_file(() => {
-    publish_even("csiro/5900001/profiles/R5900001_002.nc", "R", 4.03, 34.42)
-    publish_even("aoml/5900001/profiles/R5900001_002D.nc", "R", 4.02, 34.504)
+    Peers.publish("csiro/5900001/profiles/R5900001_002.nc", fouled_dive)
+    Peers.publish("aoml/5900001/profiles/R5900001_002D.nc", Dive { readings: even(4.02, 34.504) })
     text = floats("--exclude {fouled_name}").stdout
     expect text.starts_with("Found 4 ") and text.contains("and paired 3.")
     expect text.contains("\n5900001      +0.0150         2   +0.0030         2\n")
@@ -726,17 +491,16 @@ test "a name excludes its copies in every folder, but not the descending profile
 }
 
 test "by theta, a probe's range comes from the files that remain" {
-  with_heave(() => {
-    publish_near_a(2, layers(1000, 50, drift: -0.08))
-    publish_near_a(3, layers(1000, 50, heave: -45, drift: 0.02))
+  fouled = Dive { readings: layers(1000, 50, drift: -0.08) }
+  with_dives([layered_cast], [lifted, fouled, drifted], () => {
     expect floats("--match theta --exclude {fouled_name}").stdout
       .contains("\n5900001       0.0000         2   +0.0100         2  0.0192\n")
   })
 }
 
 test "an excluded file doesn't get in by a redirect from its review" {
-  with_station_a(() => {
-    Peers.files[preliminary_name] = dive_near_a("D")
+  with_one_profile(() => {
+    Peers.files[preliminary_name] = Dive { ..salty_dive, mode: "D" }.file(preliminary_name)
     Peers.redirects[review_name] = preliminary_name + each("", "?from=a/b")
     outcome = floats("--exclude {preliminary_name}")
     expect outcome.exit_code == 1 and outcome.stdout.contains("and paired 0.")
@@ -775,7 +539,7 @@ test "a D that's typed for an R leaves nothing out, and the report says so" {
 }
 
 test "a name that's only on damaged lines excludes nothing, which is said just before INCOMPLETE" {
-  with_station_a(() => {
+  with_one_profile(() => {
     Peers.lines += [damaged_line(), damaged_line("20240301000000")]
     expected = """
       Matched salinity by potential temperature, within 250 dbar.
@@ -789,8 +553,7 @@ test "a name that's only on damaged lines excludes nothing, which is said just b
 
 test "whatever fails, neither edition counts once an unlisted review is excluded" {
   with_fouled_file(() => {
-    review = even_near_a(argo_samples.dive(5_900_001, 2, "D"), 4.03, 34.42)
-    Peers.files["D5900001_002.nc"] = netcdf_writer.encode(review)
+    Peers.files["D5900001_002.nc"] = fouled_dive.file("D5900001_002.nc")
     outcome = simulate(() => floats("--exclude D5900001_002.nc"))
     expect outcome.exit_code != 0 or outcome.stdout.contains("and paired 2.")
     expect outcome.stdout == ""
@@ -841,7 +604,7 @@ test "damage that hides a nearby profile's line makes the report incomplete" {
 }
 
 test "a review replaces its preliminary edition if zeros or another line come right after its path" {
-  with_station_a(() => {
+  with_one_profile(() => {
     rest = each("\0\0\0,AO,20240601000000", damaged_line().replace("1799", "17"))
     Peers.lines.push("csiro/5900001/profiles/{review_name}{rest}")
     outcome = floats()
@@ -858,15 +621,11 @@ test "a list of paths in one --exclude is refused before the archive is called" 
     "\"{fouled_path}\",{other}",
     "R5900001_002D.nc:{other}",
   ]
-  with_fouled_file(() => {
-    for list in lists {
-      outcome = floats("--exclude '{list}'")
-      expect (outcome.exit_code, outcome.stdout) == (2, "") and outcome.stderr.contains("--exclude")
-    }
+  with_station_a(() => {
+    for list in lists { expect_refusal(floats("--exclude '{list}'"), "--exclude") }
 
-    expect Peers.calls == 0
     expect run_command("ship.csv --exclude argo.ncdf/dac/{fouled_path} --archive argo-mirror")
-      == CommandResult { exit_code: 2, stderr: "floats: --archive isn't an http or https URL\n" }
+      == bad_archive
   })
 }
 
@@ -883,7 +642,7 @@ test "part of the index, with status 206, gives no report" {
 
 // What D5900002_001.nc holds.
 fn sound_review(temperature: F64 = 3.99) -> Map<Text, netcdf_writer.Row> {
-  even_near_a(argo_samples.dive(5_900_002, 1, "D"), temperature, 34.51)
+  Dive { readings: even(temperature, 34.51) }.variables("D5900002_001.nc")
 }
 
 test "a profile's file with zeros for its salinities or flags is unavailable" {
