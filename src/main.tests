@@ -1,14 +1,13 @@
-// These tests run the real main against a fake archive, on a simulated network.
-import server/scenarios {
-  CommandResult, FakeResponse, Peers, peer_address, run_command, set_peer, write_file,
-}
+// These tests run the real main against a fake archive, on a simulated network. So do those in
+// scenes/, which has a file for each subject, and the helpers that they share.
+import server/scenarios { CommandResult, FakeResponse, Peers, peer_address, set_peer, write_file }
 import ./index
 import ./netcdf_writer
-import ./scenes/command { bad_archive, expect_refusal, floats, warnings }
+import ./scenes/command { floats, warnings }
 import ./scenes/cruises {
   cast, damaged_line, date_line_report, even, fouled_dive, fouled_name, fouled_path, layers,
   line_near_a, passed_over_line_5, preliminary_name, report_without_fouled, review_name, salty_dive,
-  ship_file, water_at_a, with_date_line, with_fouled_file, with_one_profile, with_station_a,
+  ship_file, water_at_a, with_date_line, with_fouled_file, with_one_profile,
 }
 import ./scenes/fake_archive { Dive, FakeArchive, Reading }
 
@@ -80,38 +79,6 @@ test "whatever fails, the report is whole, or says that it isn't, or isn't print
       }
       137 => { expect outcome.stdout == "" }  // The simulation killed it during a call.
       else => { expect (outcome.exit_code, outcome.stdout) == (3, "") }
-    }
-  })
-}
-
-test "bad input is refused" {
-  with_date_line(() => {
-    for option in ["--km -1", "--km nan", "--days -1", "--step 0", "--min-levels 0"] {
-      expect floats(option).exit_code == 2
-    }
-
-    expect run_command("ship.csv --archive ftp://argo.example") == bad_archive
-    write_file("ship.csv", "station,time\n")
-    expect floats() == CommandResult {
-      exit_code: 2,
-      stderr: "floats: ship.csv, line 1: there's no latitude column\n",
-    }
-  })
-}
-
-test "a refusal names what's wrong, and prints no report" {
-  header = "station,time,latitude,longitude,pressure,temperature,salinity"
-  row = "A,2024-03-01T00:00Z,-30,179.9,1000,4,34.5"
-  cases: [(Text, Text, Text)] = [
-    ("--archive argo-mirror", "{header}\n{row}\n", "--archive"),
-    ("--days -1", "{header}\n{row}\n", "--days"),
-    ("", "{header.replace("temperature", "depth")}\n{row.replace(",4,", ",990,")}\n", "depth"),
-    ("", "{header}\nA,,-30,179.9,1000,4,34.5\n", "time"),
-  ]
-  with_station_a(() => {
-    for (options, text, culprit) in cases {
-      write_file("ship.csv", text)
-      expect_refusal(run_command("ship.csv {options}"), culprit)
     }
   })
 }
@@ -262,44 +229,6 @@ test "a preliminary profile counts, in an incomplete report, if its review's pat
   })
 }
 
-test "options that can't match by theta are refused before the archive is called" {
-  header = "station,time,latitude,longitude,pressure"
-  cast = "A,2024-03-01T00:00Z,-30,179.9"
-  whole = "{header},temperature,salinity\n{cast},1000,4,34.5\n"
-  no_temperature = "{header},salinity\n{cast},1000,34.5\n"
-  never_both =
-    "{header},temperature,salinity,temperature_flag\n{cast},1000,4,34.5,4\n{cast},1020,3.9,,2\n"
-  cases: [(Text, Text, Text)] = [
-    ("--match density", whole, "--match"),
-    ("--match theta --max-shift -1", whole, "--max-shift"),
-    ("--max-shift 250", whole, "--max-shift"),
-    ("--match pressure --max-shift 100", whole, "--max-shift"),
-    ("--match theta", no_temperature, "--match"),
-    ("--match theta", never_both, "--match"),
-  ]
-  with_station_a(() => {
-    for (options, text, culprit) in cases {
-      write_file("ship.csv", text)
-      expect_refusal(floats(options), culprit)
-    }
-  })
-}
-
-test "one station with both quantities at one pressure will do for theta, however shallow" {
-  ship = """
-    station,time,latitude,longitude,pressure,temperature,salinity
-    A,2024-03-05,-30,179.9,1000,,34.3
-    B,2024-03-05,-30,179.9,5,20,
-    B,2024-03-05,-30,179.9,5,,35
-    """
-  with_ship(ship, () => {
-    Peers.publish("aoml/D7_1.nc", Dive {})
-    Peers.publish("aoml/R8_1.nc", Dive {})
-    outcome = floats("--match theta")
-    expect outcome.exit_code == 0 and outcome.stdout.contains("and paired 0.")
-  })
-}
-
 test "matching by pressure is the default" {
   with_date_line(() => {
     expect floats("--match pressure") == CommandResult { stdout: date_line_report }
@@ -422,22 +351,6 @@ test "where water gets warmer with depth, each level has the nearest match" {
   warmer_below = cast("A", [(1000, 3, 34.5), (1100, 2, 34.6), (1200, 3, 34.7)])
   with_dives([warmer_below], [Dive { readings }], () => {
     expect first_pairing("--match theta --min-levels 1") == expected
-  })
-}
-
-test "a name that no profile's file could have is refused before the archive is called" {
-  slips = [
-    "5900001",
-    "R5900001_*.nc",
-    "R5900001_001.nc,R5900001_002.nc",
-    "R5900001_002 --exclude R5900001_001.nc",
-    "aoml/5900001/profiles/",
-  ]
-  with_station_a(() => {
-    for slip in slips { expect_refusal(floats("--exclude {slip}"), "--exclude") }
-
-    sound = "--exclude R5900001_002D.nc --exclude aoml/5900001/profiles/R5900001_001.nc"
-    expect run_command("ship.csv {sound} --archive argo-mirror") == bad_archive
   })
 }
 
@@ -610,22 +523,6 @@ test "a review replaces its preliminary edition if zeros or another line come ri
     outcome = floats()
     expect warnings(outcome) == (1, incomplete_at_line_5)
     expect outcome.stdout.contains("aoml/R5900001_001.nc  replaced by its reviewed edition")
-  })
-}
-
-test "a list of paths in one --exclude is refused before the archive is called" {
-  other = "aoml/5900002/profiles/D5900002_001.nc"
-  lists: List<Text> = [
-    "{fouled_path}|{other}",
-    "{fouled_path}{other}",
-    "\"{fouled_path}\",{other}",
-    "R5900001_002D.nc:{other}",
-  ]
-  with_station_a(() => {
-    for list in lists { expect_refusal(floats("--exclude '{list}'"), "--exclude") }
-
-    expect run_command("ship.csv --exclude argo.ncdf/dac/{fouled_path} --archive argo-mirror")
-      == bad_archive
   })
 }
 
