@@ -105,6 +105,9 @@ pub fn damaged_line(date: Str = "20090301000000") -> Text {
 pub const passed_over_line_5 =
   "Passed over 1 damaged line of the index, dated outside the search, starting with line 5."
 
+pub const incomplete_at_line_5 =
+  "INCOMPLETE: 1 line of the index couldn't be read, starting with line 5."
+
 pub const fouled_name = "R5900001_002.nc"
 pub const fouled_path = "aoml/5900001/profiles/R5900001_002.nc"
 pub const fouled_dive = Dive { readings: even(4.03, 34.42) }
