@@ -25,18 +25,37 @@ test "bad input is refused" {
 
 test "a refusal names what's wrong, and prints no report" {
   header = "station,time,latitude,longitude,pressure,temperature,salinity"
-  row = "A,2024-03-01T00:00Z,-30,179.9,1000,4,34.5"
+  station = "A,2024-03-01T00:00Z,-30,179.9"
+  row = "{station},1000,4,34.5"
   cases: [(Text, Text, Text)] = [
     ("--archive argo-mirror", "{header}\n{row}\n", "--archive"),
     ("--days -1", "{header}\n{row}\n", "--days"),
     ("", "{header.replace("temperature", "depth")}\n{row.replace(",4,", ",990,")}\n", "depth"),
     ("", "{header}\nA,,-30,179.9,1000,4,34.5\n", "time"),
+    ("--deep 12000.01", "{header}\n{row}\n", "--deep"),
+    ("", "{header}\n{station},1000,4,42\n{station},1020,4,42.0001\n", "line 3"),
+    ("", "{header},salinity_flag\n{row},good\n", "salinity_flag"),
   ]
   with_station_a(() => {
     for (options, text, culprit) in cases {
       write_file("ship.csv", text)
       expect_refusal(run_command("ship.csv {options}"), culprit)
     }
+  })
+}
+
+test "a ship's file that isn't there is refused" {
+  with_station_a(() => expect_refusal(run_command("absent.csv"), "absent.csv"))
+}
+
+test "a station's rows may spell its time and its longitude differently" {
+  ship = """
+    station,time,latitude,longitude,pressure,temperature,salinity
+    A,2024-03-01T00:00Z,-30,190,1000,4,34.5
+    A,2024-03-01T12:00+12:00,-30,-170,1020,4,34.5
+    """
+  with_ship(ship, () => {
+    expect run_command("ship.csv --archive argo-mirror") == bad_archive
   })
 }
 
@@ -101,6 +120,7 @@ test "a list of paths in one --exclude is refused before the archive is called" 
     "{fouled_path}{other}",
     "\"{fouled_path}\",{other}",
     "R5900001_002D.nc:{other}",
+    "r5900001_002.nc,{other}",
   ]
   with_station_a(() => {
     for list in lists { expect_refusal(floats("--exclude '{list}'"), "--exclude") }
