@@ -134,11 +134,6 @@ pub fn run(source: Archive, found: Found, cruise: Cruise) -> Survey {
     outcomes[at].entry == listed or other_files.any(other => other.entry == listed)
   }
 
-  prove every _, listed in found.choice.chosen {
-    outcomes.any(outcome => outcome.entry == listed)
-      or other_files.any(other => other.entry == listed)
-  }
-
   Survey {
     unused_exclusions: unused_exclusions(source.excluded, outcomes, other_files),
     outcomes,
