@@ -1,4 +1,5 @@
-"""A made-up Argo archive on the loopback address, for the scripts that run the built program."""
+"""A made-up Argo archive on the loopback address, for the scripts that run the built program, and the example."""
+import contextlib
 import http.server
 import os
 import struct
@@ -22,14 +23,14 @@ def counted(text):
     return words(len(text)) + padded(text.encode())
 
 
-def profile_file(probe, cycle, mode, longitude, levels):
-    """A dive at 30°S at noon on 5 March 2024. A level is (pressure, temperature, salinity, flags for the three)."""
+def profile_file(probe, cycle, mode, longitude, levels, day=5):
+    """A dive at 30°S at noon on a day of March 2024. A level is (pressure, temperature, salinity, flags for the three)."""
     variables = [
         ("PLATFORM_NUMBER", [0, 2], 2, f"{probe:<8}".encode()),
         ("CYCLE_NUMBER", [0], 4, words(cycle)),
         ("DIRECTION", [0], 2, b"A"),
         ("DATA_MODE", [0], 2, mode.encode()),
-        ("JULD", [0], 6, struct.pack(">d", 27092.5)),
+        ("JULD", [0], 6, struct.pack(">d", 27087.5 + day)),
         ("JULD_QC", [0], 2, b"1"),
         ("LATITUDE", [0], 6, struct.pack(">d", -30)),
         ("LONGITUDE", [0], 6, struct.pack(">d", longitude)),
@@ -63,8 +64,8 @@ def path_of(letter, probe, cycle):
     return f"aoml/{probe}/profiles/{letter}{probe}_{cycle:03}.nc"
 
 
-def index_line(path, longitude, year=2024):
-    return f"{path},{year}0305120000,-30.000,{longitude},P,846,AO,20240306000000\n"
+def index_line(path, longitude, year=2024, day=5):
+    return f"{path},{year}03{day:02}120000,-30.000,{longitude},P,846,AO,20240306000000\n"
 
 
 def send(call, body, headers=(), status=200):
@@ -75,10 +76,11 @@ def send(call, body, headers=(), status=200):
     call.wfile.write(body)
 
 
-def run(ship, files, options=(), ship_header=SHIP_HEADER, url_ending=""):
-    """Runs the program against an archive of these files. Each is bytes, or a function that answers the call.
+@contextlib.contextmanager
+def serve(files):
+    """Serves these files, each of which is bytes, or a function that answers the call.
 
-    The result's `requests` has the path and query of each GET, in order.
+    Yields the archive's address, and a list that gets the path and query of each GET.
     """
     requests = []
 
@@ -96,13 +98,21 @@ def run(ship, files, options=(), ship_header=SHIP_HEADER, url_ending=""):
         def log_message(self, *_):
             pass
 
-    with open("ship.csv", "w") as out:
-        out.write(ship_header + ship)
     with http.server.ThreadingHTTPServer(("127.0.0.1", 0), Archive) as server:
         threading.Thread(target=server.serve_forever, daemon=True).start()
-        command = [os.environ["PROGRAM"], "ship.csv", "--archive", f"http://127.0.0.1:{server.server_port}{url_ending}"]
-        result = subprocess.run([*command, *options], capture_output=True, text=True, timeout=120)
-        server.shutdown()
+        try:
+            yield f"http://127.0.0.1:{server.server_port}", requests
+        finally:
+            server.shutdown()
+
+
+def run(ship, files, options=(), ship_header=SHIP_HEADER, url_ending=""):
+    """Runs the program against an archive of these files. The result also has the archive's `requests`."""
+    with open("ship.csv", "w") as out:
+        out.write(ship_header + ship)
+    with serve(files) as (url, requests):
+        command = [os.environ["PROGRAM"], "ship.csv", "--archive", url + url_ending, *options]
+        result = subprocess.run(command, capture_output=True, text=True, timeout=120)
     result.requests = requests
     return result
 
