@@ -31,8 +31,8 @@ pub fn Entry.is_same_file(self, other: Entry) -> Bool {
 // There's no fix if the probe never reported its time or position, as happens under ice.
 pub data Listing { entry: Entry, fix: Fix? }
 
-// `named` has the files whose paths can still be read. `date` is when the line's profile was
-// measured, if that can still be told.
+// `named` has the files whose names can still be read, though their folders may be wrong. `date` is
+// when the line's profile was measured, if that can still be told.
 pub type Line = whole(Listing) | damaged(named: List<Entry>, date: Moment?)
 
 // `has_ending` is false if the index stops without a line break after this line.
