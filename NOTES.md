@@ -14,14 +14,15 @@ These are the ones that neither SPEC.md nor README.md gives.
 
 ### Places and times
 - The limits on distance, time and gaps are inclusive, and distance is along a great circle.
-- A longitude is rounded to nine decimal places, and two rows of one station may write it as 190 and as -170.
-- The search goes by the index's time and position, and skips a profile that has none. Pairing goes by those in the profile's file.
+- A longitude is rounded to nine decimal places, and 190 is the same as -170, even between two rows of one station.
+- The search goes by the index's time and position, and skips a profile that has none. Pairing goes by those in the profile's file, whose flags have to be 1, 2 or 5 (corrected), and not 8 (estimated, as under ice).
 - A position in the index is unknown if either half is blank, or is impossible with whole degrees of 99, 999, 9999 or 99999. Any other impossible one makes its line damaged.
 
 ### Editions and copies
 - A profile is one probe's cycle in one direction, so a descending profile counts apart from the ascending one.
 - A profile that has no review yet counts, so one median can mix raw and adjusted profiles. An R file is preliminary in any mode.
-- A preliminary edition doesn't count even if its review is unusable, is unavailable or has moved out of reach.
+- A review is asked for even if the index doesn't list it, beside each nearby copy, and only a 404 for each shows that there's none.
+- A preliminary edition doesn't count even if its review is unusable, is unavailable or has moved out of reach. It's "replaced" if the review is in the index or was read, and otherwise "set aside".
 - Of one edition's nearby copies, one that isn't excluded comes first, since their names can differ, as R7_2.nc and R7_002.nc do. Then the one that was updated last is used. A blank date_update counts as the oldest, and any other that isn't a time makes its line damaged.
 
 ### Readings and pairings
@@ -29,12 +30,14 @@ These are the ones that neither SPEC.md nor README.md gives.
 - Only those numbers and flags are checked for zeros. A salinity of 0 with a good flag is damage whatever its pressure is, and however that's flagged.
 - A number that seawater can't have is dropped from a probe's profile, and refused in the ship's file unless it's flagged. The ranges are -2.5 to 40 °C, a salinity of 0 to 42, and -5 to 12,000 dbar.
 - Before they're compared, temperature, θ and salinity are rounded to four decimal places, and pressures to two. Halves go to even. Between two readings, it's the change from the upper one that's rounded.
-- By pressure, a station will do if it gives an offset for either quantity. A station may have many profiles.
+- By pressure, a station will do if it gives an offset for either quantity. A station may have many profiles, and both of a pairing's offsets come from its one station.
+- Distances to stations are compared in whole metres. Ties go to the closest in time, and then to the first in the ship's file.
 
 ### Matching by θ
 - θ is by the UNESCO 1983 formula, referred to 0 dbar. The temperature is multiplied by 1.00024 going in, and divided coming out.
-- A probe's θ at a level comes from the same temperature and salinity that matching by pressure uses. The ship's may come from two rows at one pressure.
-- A θ is found between two of the ship's depths only if it's strictly between theirs.
+- The probe has a θ at each level where it has both quantities, from the same values that matching by pressure uses.
+- The ship has a point at each pressure, from `--deep` down, where it has a good reading of both, even on two rows. Neighbouring points are joined if they're at most `--max-gap` apart.
+- A level's θ is found at each point that has it, and between joined points if it's strictly between theirs, where salinity and pressure are linear in θ. Of two such places that are equally near, even by rounding, the shallower is the match.
 - Salinity never falls back on matching by pressure. Its levels are the matched ones, also in the reason for a rejection.
 - Spread and shift need a salinity offset. Spread is measured from the offset as it's printed. Shift is the exact median, rounded once to whole dbar, with halves to even.
 - `--max-shift` is refused without `--match theta`. That is refused unless some station has a good temperature and salinity at one pressure, however shallow.
@@ -48,7 +51,7 @@ These are the ones that neither SPEC.md nor README.md gives.
 - A name is refused before the archive is called. It's taken for a list if it holds two profiles' file names, whatever joins them, even nothing. So it is if its folders have `.nc` just before a comma, a semicolon, white space or the last slash.
 - "left out by --exclude" takes the place of any other reason, and never changes how many profiles are found.
 - An excluded review that the index doesn't list is taken to exist unless a HEAD for it gives a 404. It's then listed as left out, its preliminary edition is set aside, and the report is complete.
-- A redirect to an excluded name isn't followed, at any step of a chain, except that such a HEAD may follow one to its own name in another folder. A file that redirects to one is unavailable, and an index that does gives no report. A redirect's name is the last part of its path, without any closing slash, percent-decoded as often as it can be.
+- A redirect to an excluded name isn't followed, at any step of a chain, except that such a HEAD may follow one to its own name in another folder. If a download redirects to one, that file is unavailable, or if it's the index, there's no report. A redirect's name is the last part of its path, without any closing slash, percent-decoded as often as it can be.
 
 ### Fetching
 - A call is tried up to four times, and four profiles are fetched at once. An index that breaks off may be started four times, with four tries each.

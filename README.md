@@ -126,25 +126,24 @@ This needs good temperatures from both the ship and the probe. Temperature is st
 
 ## What's proved, and what's only tested
 Stet's prover shows that these rules hold for every input. Apart from the rule on zeros and garbled lines, the proofs start after the options and the files have been parsed. They stop before the report's tables are printed.
-- **Finding profiles.** A profile is found exactly if the index puts one of its files within reach of some station, not counting a preliminary file whose review the index names. The date line changes no distance, and a longitude such as 190 is the same place as -170, if it has at most nine decimal places.
-- **Editions.** A preliminary file is never used if any line of the index names its review, even a distant or damaged line. Otherwise it's used only if the archive answered 404 (not found) for the review, in its own folder and that of each nearby copy. It's called replaced only if its review is in the index or was read. A file that's named as reviewed is paired only if its mode is D.
-- **Counting once.** Every profile that's found is paired or rejected just once, and none of its nearby files is dropped without a reason. A probe's offset is a median of its own pairings' offsets, and its count and its range come from the same ones. No two of them are editions or copies of one profile.
-- **Pairing.** A profile whose file is read is paired exactly if it has a usable time and position, and a station in reach shares enough levels with it. Both offsets come from the nearest such station, to the metre. Ties go to the closest in time, and then to the first in the ship's file. With theta, stations that give a salinity offset come before all that don't. If no station will do, the reason that's given is true.
-- **A probe's flags.** Every reading that's used has a flag of 1 or 2, as does its pressure, and is raw or adjusted as the file's mode says. No depth that has such a reading is lost, unless its numbers are impossible. A time or position is used only if its flag is 1, 2 or 5 (corrected).
-- **The ship's flags.** Every reading that's used comes from a row of its own station, where its flag and its depth's flag are blank, 1 or 2. No depth is lost once a good reading has been read there.
-- **Gaps.** There's a value at a depth exactly if there's a good reading there, or one on each side, no further apart than `--max-gap`. It's that reading, or is on the line between its two neighbours.
-- **Offsets.** A pairing's offset is a median of probe minus ship, over exactly the deep levels at which both have a value. With theta, salinity's is over exactly the levels that have a match.
-- **Matching by θ.** A level has a match exactly if the probe has a temperature and a salinity there, and the ship met its θ within `--max-shift`. That has to be at a deep pressure with a good reading of both, or between two neighbouring ones no further apart than `--max-gap`, where salinity and pressure are linear in θ. The match is the nearest such place, or the shallower of two.
-- **Excluded files.** A nearby file is left out by `--exclude` exactly if it has an excluded name, and it's then neither paired nor unavailable. Even after a redirect, the archive is never asked to send such a file, but at most whether it exists. Reading the name from an address is only tested.
-- **Zeros and garbled lines,** which the next section defines. A profile's file that's damaged by zeros is unavailable. A garbled line that's read never finds a profile, and always makes the report INCOMPLETE.
-- **Incomplete reports.** If a damaged line of the index is dated too far from every station's time, the report says "Passed over". If any other line is seen to be damaged, or a file that isn't excluded couldn't be fetched or read, the report says INCOMPLETE, and the exit code isn't 0.
+- **Finding profiles.** A profile is found exactly if the index puts one of its files within reach of a station, not counting a preliminary file whose review the index names. The date line makes no difference.
+- **Editions.** A preliminary file is used only if the index names no review of it, and the archive says that there's none beside it. A file that's named as reviewed is paired only if its mode is D.
+- **Counting once.** Every nearby file is paired or rejected. A probe's offset, count and range come from its own pairings, and no two of those are editions or copies of one profile.
+- **Pairing.** A profile that's read, and has a good time and position, is paired with the nearest station in reach that shares enough levels. With theta, those that give a salinity offset come first. If no station will do, the reason that's given is true.
+- **Flags.** No flagged reading is used, from the probe or the ship. No depth is lost that has a good reading with possible numbers.
+- **Gaps.** There's a value at a depth exactly if there's a good reading there, or one on each side, no further apart than `--max-gap`. It's that reading, or is on the line between those two.
+- **Offsets.** A pairing's offset is a median of probe minus ship, over exactly the deep levels that have a match.
+- **Matching by θ.** A level's match is the nearest deep place, within `--max-shift`, where the ship met the same θ. It's never in an oversized gap or beyond the measured depths.
+- **Excluded files.** Just the files with excluded names are left out. They're never paired or counted as unavailable, and never downloaded, even after a redirect. Reading the name from an address is only tested.
+- **Zeros and garbled lines.** A profile's file that's damaged by zeros is unavailable, and a garbled line of the index finds no profile and makes the report INCOMPLETE. The next section explains both.
+- **Incomplete reports.** If a file is unavailable, or a line is seen to be damaged, the report says INCOMPLETE and the exit code isn't 0. If the line's date rules it out, the report says "Passed over" instead.
 
 The rest is only tested:
-- **Parsing** is tested for the options, the ship's file, the index and the profiles' files. That covers every refusal, times, rounding, possible numbers and depths in metres. It also covers that no option, row or good position is lost on the way, that other damage to a line is noticed, that a damaged line's date and names are read, and that harmless zeros are let through.
-- **Fetching** is tested to read the whole index or else refuse it, to ask for the right paths, and to follow redirects to names that aren't excluded.
-- **Printing** is tested to show each row once, with the right numbers and words. So are the summary's counts and line numbers, the "Found nothing to exclude" lines, and which exit code is given.
-- **The formulas** for distance, θ, spread and shift are tested, distance against known distances, and θ against its published check values. The median of an even number of offsets is proved to lie between the middle two, but only tested to be halfway.
-- **Choices among equals** are tested: the latest nearby copy that isn't excluded, the first good reading at one pressure, and the upper of two matches whose pressures round to the same.
+- **Parsing** is tested for the options, the ship's file, the index and the profiles' files. That includes every refusal, noticing other damage, reading a damaged line's date and names, and losing no option, row or good position on the way.
+- **Fetching** is tested to read the whole index or else refuse it, to ask for the right paths, and to follow other redirects.
+- **Printing** is tested to give the right summary, rows, numbers, words and exit code.
+- **The formulas** for distance, θ, spread and shift are tested against known values. The median of an even number of offsets is proved to lie between the middle two, but only tested to be halfway.
+- **Choosing** among a file's copies, readings at one pressure, or matches that round to one pressure is tested too.
 
 `stet prove` checks the proofs, and `stet test --scripts` runs the tests. They try the whole command under simulated failures of the network, compare it with plain models on random profiles, run it at full size, and run this page's examples. **It hasn't been run against the real archive,** since it was written offline. The tests' files are made up, to follow Argo's format.
 
