@@ -43,10 +43,11 @@ pub fn read_line(line: [u8], has_ending: Bool = true) -> Line {
   }
 
   fields = fields_of(line) else return :damaged(files_named_in(line), none)
+  date = fields.date
   if listing_of(fields, has_ending) is some(listing) { return :whole(listing) }
 
   // A line that was cut off may hide profiles of any date, so it has none.
-  :damaged(files_named_in(line), if has_ending { parse_time(fields.date) } else { none })
+  :damaged(files_named_in(line), if has_ending { parse_time(date) } else { none })
 }
 
 // A line that has the shape of one listing, though anything after its path may be damaged.
@@ -55,7 +56,15 @@ data Fields { file: Entry, date: [u8], north: [u8], east: [u8], updated: [u8], i
 // Returns none if the line may be what's left of several, or its path can't be read.
 fn fields_of(line: [u8]) -> Fields? {
   if is_garbled(line) { return none }
-  [path, date, north, east, _, _, _, updated] = line.split(',').list() else return none
+
+  // There are millions of lines, so their eight fields aren't put in a list.
+  var parts = line.split(',')
+  (path, date, north, east) =
+    (try parts.next(), try parts.next(), try parts.next(), try parts.next())
+  for _ in 0..3 { _ = try parts.next() }  // The ocean, profiler type and institution aren't used.
+  updated = try parts.next()
+  if parts.next() is not none { return none }
+
   file = try parse_path(try path.utf8())
   Fields { file, date, north, east, updated, is_utf8: line.utf8() is not none }
 }
@@ -73,14 +82,24 @@ fn is_garbled(line: [u8]) -> Bool {
 // together. A path has to end its field, unless the line is garbled, when zeros or another path may
 // have taken its comma's place.
 fn files_named_in(line: [u8]) -> List<Entry> {
-  text = line.utf8_lossy() + ","
-  pieces = text.split_text(if is_garbled(line) { ".nc" } else { ".nc," })
-  pieces[..pieces.size - 1].filter_map(piece => parse_path("{piece}.nc"))
+  may_end_anywhere = is_garbled(line)
+  var named = List<Entry>(), rest = line
+  while rest.cut_bytes(".nc").1 is some(after) {
+    path = rest[..rest.size - after.size]
+    ends_field = after.is_empty() or after.starts_with(",")
+    if (ends_field or may_end_anywhere) and parse_path(path.utf8_lossy()) is some(entry) {
+      named.push(entry)
+    }
+
+    rest = after
+  }
+
+  named
 }
 
 // Returns none if a field is damaged.
-fn listing_of(fields: Fields, has_ending: Bool) -> Listing? {
-  Fields { file, date, north, east, updated, is_utf8 } = fields
+fn listing_of(take fields: Fields, has_ending: Bool) -> Listing? {
+  Fields { file, date, north, east, updated, is_utf8 } = take fields
 
   // A line that's cut off after its last comma would pass for one whose date_update is blank.
   is_update_sound = if updated.is_empty() { has_ending } else { parse_time(updated) is not none }
@@ -104,7 +123,7 @@ fn is_fill(degrees: F64, limit: F64) -> Bool {
 }
 
 // What a file's name says.
-pub data FileName { id: ProfileId, edition: Edition, ending: Text }
+pub data FileName { id: ProfileId, edition: Edition, ending: Str }
 
 // Reads a name such as R5904321_012D.nc, whose last D is for descending.
 pub fn parse_name(name: Str) -> FileName? {

@@ -31,8 +31,11 @@ pub fn send(
 ) -> web.SendResult {
   last =
     follow(archive.site, excluded, path, request, (next, hop) => :answered(archive.send(next, hop)))
-  if last is :barred { fail Barred {} }
-  last.reply()
+  match take last {
+    :answered(reply) => reply
+    :barred => fail Barred {}
+    :opened(_) => panic("no call was opened")
+  }
 }
 
 // Like `send`, for a body that's read as it arrives. It fails with any reply that isn't a 2xx.
